@@ -1,0 +1,21 @@
+# Notes
+
+## Open questions about the spec
+- **What if a scaled rate has more places than a rate can hold?** The spec wants exact rates, so
+  scaling is refused, unless the caller names a way to round.
+- **What is a "share of endings" when some lives never end?** Shares are of the endings that do
+  happen, so they add up to 1. If nothing ever ends, there are no shares.
+- **Where does age start on a conditioned curve?** At the age that was reached: its age 0 is "now".
+- **Does the later curve of a splice start afresh?** No, it's read at the same age as the earlier
+  one. Delay it first to have it start afresh.
+
+## Rules that must always hold
+1. The chance of lasting starts at 1 and never rises with age, not even by a rounding error.
+2. Curves add up to the same curve in any order.
+3. Curves with the same rate at every age have the same breakpoints, and are equal.
+4. No rate or age is changed behind my back: an operation is exact, or it's refused.
+5. The expected life is unbounded exactly when the final rate is zero.
+6. Having lasted a while changes nothing about the rates that are still to come.
+7. Every ending is blamed on some cause, and never on one that wasn't at work.
+
+## Other rules that a user would notice
