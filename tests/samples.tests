@@ -1,0 +1,36 @@
+// Curves for the other tests to use.
+
+import risks { Age, Curve, Rate, SignedAge, SignedRate, Stretch }
+
+pub fn curve(stretches: [(Age, Rate)]) -> Curve {
+  Curve.of(stretches.map(((from, rate)) => Stretch { from, rate }))
+}
+
+// A generated curve: a rate in tenths for each half unit of age, of which the last holds forever.
+// With so few rates and breakpoints, curves often share them.
+pub type Tenths = Int where 0 <= it <= 4
+pub type Sketch = List<Tenths> where 1 <= it.size <= 8
+pub type Halves = Int where 0 <= it <= 10
+
+pub fn drawn(sketch: Sketch) -> Curve {
+  curve(List.filled_by(sketch.size, index => (halves(index), tenths(sketch[index]))))
+}
+
+// The rate that a sketch gives to an age, worked out without the package.
+pub fn sketched_rate(sketch: Sketch, age: Age) -> Rate {
+  tenths(sketch[min(age.units / 500_000, sketch.size - 1)])
+}
+
+pub fn halves(count: Int) -> Age { SignedAge.units(count * 500_000) }
+
+fn tenths(count: Int) -> Rate { SignedRate.units(count * 100_000_000_000) }
+
+pub const max_age: Age = SignedAge.units(Int.max_value())
+pub const max_rate: Rate = SignedRate.units(Int.max_value())
+
+// Every age at which two sketches, end to end, could have a breakpoint, and the age just before.
+pub fn probes() -> List<Age> {
+  var ages: List<Age> = [0, max_age]
+  for count in 1..20 { ages.extend([halves(count) - 0.000001, halves(count)]) }
+  ages
+}
