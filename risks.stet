@@ -6,7 +6,7 @@ pub module
 
 must only panic explicitly
 
-part proofs/stretches
+part combining, proofs/stretches
 
 // The signed types are for reading and converting, as in `Age.of(try SignedAge.read(text))`.
 pub type SignedAge = Decimal(6)
@@ -19,6 +19,9 @@ pub type Age = SignedAge where it >= 0
 // more than 1.
 pub type Rate = SignedRate where it >= 0
 
+pub const max_age: Age = SignedAge.units(Int.max_value())
+pub const max_rate: Rate = SignedRate.units(Int.max_value())
+
 // A rate that holds from an age until the next stretch begins, or forever if it's the last.
 pub data Stretch { from: Age, rate: Rate }
 
@@ -26,12 +29,14 @@ pub data Stretch { from: Age, rate: Rate }
 pub type Problem =
   | not_from_zero
   | out_of_order(Int)  // The index of a stretch that begins no later than the one before it.
+  | rate_too_large
 
 pub Problem is Shown {
   fn text(self) -> Text {
     match self {
       :not_from_zero => "a curve has to begin with a stretch from age 0"
       :out_of_order(index) => "the stretch at index {index} has to begin after the one before it"
+      :rate_too_large => "a rate would be more than {max_rate}"
     }
   }
 }
@@ -100,10 +105,21 @@ fn Curve.index_at(self, age: Age) -> Int {
   @stretches.partition_point(stretch => stretch.from <= age) - 1
 }
 
+// Where the stretch at an index ends. An end of none, here and elsewhere, is one that never comes.
+fn Curve.end_of(self, index: Size) -> Age? { @stretches.get(index + 1)?.from }
+
+fn earlier(a: Age?, b: Age?) -> Age? {
+  first = a else return b
+  second = b else return a
+  min(first, second)
+}
+
 // The claims are written in terms of these definitions.
 
 // The rate of the last stretch that has begun by an age.
 pub spec fn rate_in(stretches: [Stretch], age: SignedAge) -> SignedRate {
+  claim 0 <= result <= max_rate
+
   last = stretches.last() else return 0
   if last.from <= age { last.rate } else { rate_in(stretches[..stretches.size - 1], age) }
 }
@@ -111,7 +127,7 @@ pub spec fn rate_in(stretches: [Stretch], age: SignedAge) -> SignedRate {
 // The first stretch begins at age 0, and each other one after all those before it.
 pub spec fn is_in_order(stretches: [Stretch]) -> Bool {
   stretches.size > 0 and stretches[0].from == 0 and every later in 0..stretches.size {
-    every earlier in 0..later { stretches[earlier].from < stretches[later].from }
+    every index in 0..later { stretches[index].from < stretches[later].from }
   }
 }
 
@@ -125,3 +141,5 @@ spec fn covers(stretches: [Stretch], index: Int, age: SignedAge) -> Bool {
     and stretches[index].from <= age
     and (index + 1 == stretches.size or age < stretches[index + 1].from)
 }
+
+spec fn is_before(age: SignedAge, end: Age?) -> Bool { end is not some(last) or age < last }

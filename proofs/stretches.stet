@@ -18,7 +18,7 @@ proof fn rate_of_covering(stretches: [Stretch], index: Int, age: SignedAge) {
 // Curves that agree at every age have the same breakpoints.
 pub proof fn same_rates_are_same_curve(a: Curve, b: Curve) {
   require every age: Age { a.rate_at(age) == b.rate_at(age) }
-  claim a.stretches == b.stretches
+  claim a == b
 
   same_start(a.stretches, b.stretches, a.stretches.size + b.stretches.size)
 }

@@ -5,7 +5,7 @@ test "a rate holds from its own breakpoint until the next" {
   bathtub = curve([(0, 0.2), (1, 0.01), (8, 0.3)])
   expect bathtub.rate_at(0) == 0.2 and bathtub.rate_at(0.999999) == 0.2
   expect bathtub.rate_at(1) == 0.01
-  expect bathtub.rate_at(8) == 0.3 and bathtub.rate_at(samples.max_age) == 0.3
+  expect bathtub.rate_at(8) == 0.3 and bathtub.rate_at(risks.max_age) == 0.3
 }
 
 test "neighbors with the same rate are joined" {

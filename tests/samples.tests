@@ -1,6 +1,6 @@
 // Curves for the other tests to use.
 
-import risks { Age, Curve, Rate, SignedAge, SignedRate, Stretch }
+import risks { Age, Curve, Rate, SignedAge, SignedRate, Stretch, max_age }
 
 pub fn curve(stretches: [(Age, Rate)]) -> Curve {
   Curve.of(stretches.map(((from, rate)) => Stretch { from, rate }))
@@ -24,9 +24,6 @@ pub fn sketched_rate(sketch: Sketch, age: Age) -> Rate {
 pub fn halves(count: Int) -> Age { SignedAge.units(count * 500_000) }
 
 fn tenths(count: Int) -> Rate { SignedRate.units(count * 100_000_000_000) }
-
-pub const max_age: Age = SignedAge.units(Int.max_value())
-pub const max_rate: Rate = SignedRate.units(Int.max_value())
 
 // Every age at which two sketches, end to end, could have a breakpoint, and the age just before.
 pub fn probes() -> List<Age> {
