@@ -70,6 +70,59 @@ pub fn Curve.sum(curves: [Curve]) -> Curve fails Problem {
   Curve.sum(curves[..half]).plus(Curve.sum(curves[half..]))
 }
 
+// Multiplies every rate by a factor. If a product needs more places than a rate has, that's
+// refused, unless you say how to round it.
+pub fn Curve.scaled(self, factor: Factor, rounding: Round? = none) -> Curve fails Problem {
+  claim if rounding is none {
+    succeeds == every stretch in @stretches { scales_exactly(stretch.rate, factor) }
+  }
+
+  claim if succeeds and rounding is none {
+    every age: Age {
+      is_product(rate_in(result.stretches, age), rate_in(@stretches, age), factor)
+    }
+  }
+
+  var products = List<Stretch>()
+  for index, stretch in @stretches {
+    invariant products.size == index
+    invariant every done in 0..index { products[done].from == @stretches[done].from }
+    invariant rounding is not none or every done in 0..index {
+      is_product(products[done].rate, @stretches[done].rate, factor)
+    }
+
+    products.push(Stretch { ..stretch, rate: scaled_rate(stretch.rate, factor, rounding) })
+  }
+
+  prove every age: Age { covers(products, @index_at(age), age) }
+  joined(products)
+}
+
+fn scaled_rate(rate: Rate, factor: Factor, rounding: Round?) -> Rate fails Problem {
+  claim if rounding is none { succeeds == scales_exactly(rate, factor) }
+  claim if succeeds and rounding is none { is_product(result, rate, factor) }
+
+  if rounding is some(mode) { return rate.mul(factor, mode) else fail :rate_too_large }
+
+  product = i128(rate.units) * factor.units
+  units = Int.of(product / units_in_one) else fail :rate_too_large
+  if product % units_in_one != 0 { fail :inexact_rate }
+  SignedRate.units(units)
+}
+
+const units_in_one = SignedFactor(1).units
+
+// Whether `product` is exactly `rate` times `factor`.
+pub spec fn is_product(product: SignedRate, rate: SignedRate, factor: Factor) -> Bool {
+  product.units * 1_000_000_000_000 == rate.units * factor.units
+}
+
+// Whether a Rate can hold the exact product.
+pub spec fn scales_exactly(rate: Rate, factor: Factor) -> Bool {
+  product = rate.units * factor.units
+  product % 1_000_000_000_000 == 0 and product / 1_000_000_000_000 <= max_rate.units
+}
+
 pub spec fn total_rate(curves: [Curve], age: SignedAge) -> SignedRate {
   claim result >= 0
 

@@ -11,6 +11,7 @@ part combining, proofs/stretches
 // The signed types are for reading and converting, as in `Age.of(try SignedAge.read(text))`.
 pub type SignedAge = Decimal(6)
 pub type SignedRate = Decimal(12)
+pub type SignedFactor = Decimal(12)
 
 // An age, or a length of time.
 pub type Age = SignedAge where it >= 0
@@ -18,6 +19,9 @@ pub type Age = SignedAge where it >= 0
 // Endings per unit of time, among those that have lasted so far. It isn't a chance, and may be
 // more than 1.
 pub type Rate = SignedRate where it >= 0
+
+// What to multiply rates by.
+pub type Factor = SignedFactor where it >= 0
 
 pub const max_age: Age = SignedAge.units(Int.max_value())
 pub const max_rate: Rate = SignedRate.units(Int.max_value())
@@ -30,6 +34,7 @@ pub type Problem =
   | not_from_zero
   | out_of_order(Int)  // The index of a stretch that begins no later than the one before it.
   | rate_too_large
+  | inexact_rate
 
 pub Problem is Shown {
   fn text(self) -> Text {
@@ -37,6 +42,7 @@ pub Problem is Shown {
       :not_from_zero => "a curve has to begin with a stretch from age 0"
       :out_of_order(index) => "the stretch at index {index} has to begin after the one before it"
       :rate_too_large => "a rate would be more than {max_rate}"
+      :inexact_rate => "a scaled rate would need more than 12 places, so choose a way to round it"
     }
   }
 }

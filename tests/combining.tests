@@ -30,3 +30,28 @@ test "curves add up to the same in any order" (sketches: List<Sketch>, seed: u64
   for next in curves { running = running.plus(next) }
   expect running == sum and Curve.sum(curves) == sum
 }
+
+test "scaling multiplies every rate" {
+  wear = curve([(0, 0.1), (2, 0.5)])
+  expect wear.scaled(1.5) == curve([(0, 0.15), (2, 0.75)])
+  expect wear.scaled(0) == Curve.constant(0)
+}
+
+test "scaling by three is adding three times" (sketch: Sketch) {
+  once = drawn(sketch)
+  expect once.scaled(3) == Curve.sum([once, once, once])
+}
+
+test "a scaled rate is rounded only on request, and is then joined with its equals" {
+  tiny = curve([(0, 0.000000000003), (1, 0.000000000004)])
+  expect tiny.scaled(0.5) fails :inexact_rate
+  expect tiny.scaled(0.5, :up) == Curve.constant(0.000000000002)
+  expect tiny.scaled(0.5, :down) == curve([(0, 0.000000000001), (1, 0.000000000002)])
+}
+
+test "a scaled rate that's too large is refused, however it's rounded" {
+  largest = Curve.constant(max_rate)
+  expect largest.scaled(1) == largest
+  expect largest.scaled(1.000000000001) fails :rate_too_large
+  expect largest.scaled(1.000000000001, :down) fails :rate_too_large
+}
