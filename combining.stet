@@ -1,4 +1,4 @@
-// Makes curves from other curves. Nothing here changes the curves that it's given.
+// Adds and scales the rates of curves.
 
 part of risks
 

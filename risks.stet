@@ -6,7 +6,7 @@ pub module
 
 must only panic explicitly
 
-part combining, proofs/stretches
+part combining, shifting, proofs/stretches
 
 // The signed types are for reading and converting, as in `Age.of(try SignedAge.read(text))`.
 pub type SignedAge = Decimal(6)
@@ -35,6 +35,7 @@ pub type Problem =
   | out_of_order(Int)  // The index of a stretch that begins no later than the one before it.
   | rate_too_large
   | inexact_rate
+  | age_too_large
 
 pub Problem is Shown {
   fn text(self) -> Text {
@@ -43,6 +44,7 @@ pub Problem is Shown {
       :out_of_order(index) => "the stretch at index {index} has to begin after the one before it"
       :rate_too_large => "a rate would be more than {max_rate}"
       :inexact_rate => "a scaled rate would need more than 12 places, so choose a way to round it"
+      :age_too_large => "a breakpoint would be later than age {max_age}"
     }
   }
 }

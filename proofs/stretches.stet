@@ -52,3 +52,11 @@ proof fn has_same_next(a: [Stretch], b: [Stretch], index: Int) {
   if covers(b, index - 1, age) { rate_of_covering(b, index - 1, age) }
   if covers(b, index, age) { rate_of_covering(b, index, age) }
 }
+
+// The index of the stretch that covers an age.
+spec fn index_in(stretches: [Stretch], age: SignedAge) -> Int {
+  claim if is_in_order(stretches) and age >= 0 { covers(stretches, result, age) }
+
+  last = stretches.last() else return 0
+  if last.from <= age { stretches.size - 1 } else { index_in(stretches[..stretches.size - 1], age) }
+}
