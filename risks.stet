@@ -6,7 +6,9 @@ pub module
 
 must only panic explicitly
 
-part combining, shifting, proofs/stretches
+part combining, shifting, lifetime, proofs/stretches, proofs/hazards
+
+import ./decay { Hazard }
 
 // The signed types are for reading and converting, as in `Age.of(try SignedAge.read(text))`.
 pub type SignedAge = Decimal(6)
@@ -51,8 +53,12 @@ pub Problem is Shown {
 
 // A rate for every age. Neighboring stretches never have the same rate, so there's just one way to
 // write each curve, and `==` says whether two have the same rate at every age.
-pub type Curve { pub readonly stretches: List<Stretch> }
+pub type Curve {
+  pub readonly stretches: List<Stretch>,
+  hazards: List<Hazard>,  // The hazard that has built up by the start of each stretch.
+}
   claim is_in_order(@stretches) and has_no_repeats(@stretches)
+  claim are_hazards_of(@hazards, @stretches)
 
 pub Curve is Equal
 
@@ -97,7 +103,7 @@ fn joined(stretches: [Stretch]) -> Curve {
     if stretches[index].rate != stretches[index - 1].rate { kept.push(stretches[index]) }
   }
 
-  Curve { stretches: kept }
+  Curve { hazards: running_hazards(kept), stretches: kept }
 }
 
 // At a breakpoint, this is the rate of the stretch that begins there.

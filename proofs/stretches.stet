@@ -21,6 +21,7 @@ pub proof fn same_rates_are_same_curve(a: Curve, b: Curve) {
   claim a == b
 
   same_start(a.stretches, b.stretches, a.stretches.size + b.stretches.size)
+  prove a.stretches == b.stretches
 }
 
 // Two such lists agree on their first `count` places, including whether they have them.

@@ -31,3 +31,7 @@ pub fn probes() -> List<Age> {
   for count in 1..20 { ages.extend([halves(count) - 0.000001, halves(count)]) }
   ages
 }
+
+pub fn is_near(actual: F64, expected: F64) -> Bool {
+  (actual - expected).abs() <= 1e-13 * expected.abs()
+}

@@ -1,0 +1,56 @@
+// What a curve says about how long a life lasts.
+
+part of risks
+
+// The chance that a life hasn't ended by an age.
+pub fn Curve.chance_of_lasting(self, age: Age) -> F64 {
+  claim 0.0 <= result <= 1.0
+  claim if age == 0 { result == 1.0 }
+
+  decay.chance(@hazard_by(age))
+}
+
+// The area under the curve up to an age, exactly.
+fn Curve.hazard_by(self, age: Age) -> Hazard {
+  claim result == hazard_in(@stretches, age)
+
+  index = @index_at(age)
+  proof hazard_of_covering(@stretches, index, age)
+  @hazards[index] + hazard_until(@stretches[index], age)
+}
+
+fn running_hazards(stretches: [Stretch]) -> List<Hazard> {
+  proved require is_in_order(stretches)
+  claim are_hazards_of(result, stretches)
+
+  var hazards: List<Hazard> = [0]
+  for index in 1..stretches.size {
+    invariant hazards.size == index
+    invariant every done in 0..index { hazards[done] == hazard_in(stretches, stretches[done].from) }
+
+    proof hazard_of_covering(stretches, index - 1, stretches[index].from)
+    hazards.push(hazards[index - 1] + hazard_until(stretches[index - 1], stretches[index].from))
+  }
+
+  hazards
+}
+
+fn hazard_until(stretch: Stretch, age: Age) -> Hazard {
+  proved require stretch.from <= age
+
+  i128(stretch.rate.units) * (age - stretch.from).units
+}
+
+// The sum of each rate times the time that was spent at it, up to an age.
+spec fn hazard_in(stretches: [Stretch], age: SignedAge) -> Int {
+  claim if age >= 0 { 0 <= result <= max_rate.units * age.units }
+
+  last = stretches.last() else return 0
+  hazard_in(stretches[..stretches.size - 1], min(age, last.from))
+    + last.rate.units * max(age.units - last.from.units, 0)
+}
+
+spec fn are_hazards_of(hazards: [Hazard], stretches: [Stretch]) -> Bool {
+  hazards.size == stretches.size
+    and every index, stretch in stretches { hazards[index] == hazard_in(stretches, stretch.from) }
+}
