@@ -10,6 +10,48 @@ pub fn Curve.chance_of_lasting(self, age: Age) -> F64 {
   decay.chance(@hazard_by(age))
 }
 
+// The mean length of a life. It's unbounded if some lives never end, however few.
+pub type ExpectedLife = finite(F64) | unbounded
+
+pub fn Curve.expected_life(self) -> ExpectedLife {
+  claim (result is :unbounded) == (@final_rate() == 0)
+
+  @expected_remaining_life(0)
+}
+
+// How much longer something lasts on average, if it has lasted to an age.
+pub fn Curve.expected_remaining_life(self, age: Age) -> ExpectedLife {
+  claim (result is :unbounded) == (@final_rate() == 0)
+
+  if @final_rate() == 0 { return :unbounded }
+
+  // Conditioning first is exact. Dividing by the chance of getting this far would give 0 / 0 at a
+  // great age.
+  ahead = @given_lasted(age)
+  prove ahead.final_rate() == @final_rate() by {
+    rate_of_covering(@stretches, @stretches.size - 1, age + max_age)
+  }
+
+  var time = math.ExactSum.new()
+  for index, stretch in ahead.stretches {
+    time.add(decay.chance(ahead.hazards[index]) * time_lived(stretch, ahead.end_of(index)))
+  }
+
+  :finite(time.value())
+}
+
+// The mean time that's lived in a stretch, by something that enters it.
+fn time_lived(stretch: Stretch, end: Age?) -> F64 {
+  proved require end is not none or stretch.rate > 0
+
+  rate = F64(stretch.rate)
+  until = end else return 1.0 / rate
+  length = F64(until - stretch.from)
+
+  // expm1 keeps the digits that 1 - exp would lose at a tiny rate.
+  if stretch.rate == 0 { length } else { -(-rate * length).expm1() / rate }
+}
+
 // The area under the curve up to an age, exactly.
 fn Curve.hazard_by(self, age: Age) -> Hazard {
   claim result == hazard_in(@stretches, age)

@@ -8,6 +8,7 @@ must only panic explicitly
 
 part combining, shifting, lifetime, proofs/stretches, proofs/hazards
 
+import math
 import ./decay { Hazard }
 
 // The signed types are for reading and converting, as in `Age.of(try SignedAge.read(text))`.
@@ -113,6 +114,13 @@ pub fn Curve.rate_at(self, age: Age) -> Rate {
   @stretches[@index_at(age)].rate
 }
 
+// The rate that holds forever, from the last breakpoint on.
+pub fn Curve.final_rate(self) -> Rate {
+  claim result == @rate_at(max_age)
+
+  @stretches[@stretches.size - 1].rate
+}
+
 fn Curve.index_at(self, age: Age) -> Int {
   claim covers(@stretches, result, age)
 
@@ -121,6 +129,8 @@ fn Curve.index_at(self, age: Age) -> Int {
 
 // Where the stretch at an index ends. An end of none, here and elsewhere, is one that never comes.
 fn Curve.end_of(self, index: Size) -> Age? { @stretches.get(index + 1)?.from }
+
+fn is_before(age: Age, end: Age?) -> Bool { end is not some(last) or age < last }
 
 fn earlier(a: Age?, b: Age?) -> Age? {
   first = a else return b
@@ -155,5 +165,3 @@ spec fn covers(stretches: [Stretch], index: Int, age: SignedAge) -> Bool {
     and stretches[index].from <= age
     and (index + 1 == stretches.size or age < stretches[index + 1].from)
 }
-
-spec fn is_before(age: SignedAge, end: Age?) -> Bool { end is not some(last) or age < last }

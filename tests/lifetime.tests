@@ -42,3 +42,46 @@ test "conditioning divides by the chance of getting there" (sketch: Sketch, coun
   expected = made.chance_of_lasting(age + 2) / made.chance_of_lasting(age)
   expect is_near(made.given_lasted(age).chance_of_lasting(2), expected)
 }
+
+fn remaining(made: Curve, age: risks.Age) -> F64 {
+  :finite(time) = made.expected_remaining_life(age) else panic("the life is unbounded")
+  time
+}
+
+test "at a constant rate, age makes no difference" {
+  expect Curve.constant(0.25).expected_life() == :finite(4.0)
+  expect Curve.constant(0.25).expected_remaining_life(max_age) == :finite(4.0)
+}
+
+test "a delay adds to the expected life" {
+  expect Curve.constant(0.25).delayed(3).expected_life() == :finite(7.0)
+  expect remaining(Curve.constant(0.25).delayed(3), 1) == 6.0
+}
+
+test "a final rate of zero is an unbounded life, even if the chance of it rounds to 0" {
+  expect Curve.constant(0).expected_life() == :unbounded
+  gauntlet = curve([(0, max_rate), (1000, 0)])
+  expect gauntlet.chance_of_lasting(1000) == 0.0
+  expect gauntlet.expected_life() == :unbounded
+  expect gauntlet.expected_remaining_life(2000) == :unbounded
+}
+
+test "there's a remaining life at an age that almost nothing reaches" {
+  expect is_near(remaining(curve([(0, 1000), (50, 0), (52, 0.5)]), 51), 3.0)
+}
+
+test "a tiny rate over a short stretch loses no digits" {
+  expect is_near(remaining(curve([(0, 0.000000000001), (0.001, 1000)]), 0), 0.002)
+}
+
+test "the remaining life is the area under the chance of lasting" (sketch: Sketch, count: Halves) {
+  age = halves(count)
+  made = drawn(sketch)
+  if sketch.last() == 0 {
+    expect made.expected_remaining_life(age) == :unbounded
+    return
+  }
+
+  time = samples.integral([sketch], age, none, _ => 1.0)
+  expect remaining(made, age).is_near(time, 1e-7)
+}
