@@ -6,7 +6,7 @@ pub module
 
 must only panic explicitly
 
-part combining, shifting, lifetime, proofs/stretches, proofs/hazards
+part combining, shifting, lifetime, causes, proofs/stretches, proofs/hazards
 
 import math
 import ./decay { Hazard }
@@ -39,6 +39,7 @@ pub type Problem =
   | rate_too_large
   | inexact_rate
   | age_too_large
+  | repeated_cause(Text)
 
 pub Problem is Shown {
   fn text(self) -> Text {
@@ -48,6 +49,7 @@ pub Problem is Shown {
       :rate_too_large => "a rate would be more than {max_rate}"
       :inexact_rate => "a scaled rate would need more than 12 places, so choose a way to round it"
       :age_too_large => "a breakpoint would be later than age {max_age}"
+      :repeated_cause(name) => "two causes are named {name}"
     }
   }
 }

@@ -61,3 +61,17 @@ spec fn index_in(stretches: [Stretch], age: SignedAge) -> Int {
   last = stretches.last() else return 0
   if last.from <= age { stretches.size - 1 } else { index_in(stretches[..stretches.size - 1], age) }
 }
+
+// No stretch begins after the last age, so the rate stays as it is there.
+proof fn rate_past_last_age(stretches: [Stretch], age: SignedAge) {
+  claim rate_in(stretches, age) == rate_in(stretches, min(age, max_age))
+}
+
+proof fn shifted_total(before: [Curve], after: [Curve], age: SignedAge, more: SignedAge) {
+  require before.size == after.size
+  require every index, curve in before {
+    rate_in(after[index].stretches, more) == rate_in(curve.stretches, age)
+  }
+
+  claim total_rate(after, more) == total_rate(before, age)
+}
