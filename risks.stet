@@ -6,7 +6,7 @@ pub module
 
 must only panic explicitly
 
-part combining, shifting, lifetime, causes, proofs/stretches, proofs/hazards
+part combining, shifting, lifetime, causes, blame, proofs/stretches, proofs/hazards
 
 import math
 import ./decay { Hazard }

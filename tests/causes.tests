@@ -1,5 +1,6 @@
-import risks { Cause, Causes, Curve, max_rate }
-import ./samples { Halves, Sketch, curve, drawn, halves }
+import random
+import risks { Age, Cause, Causes, Curve, max_rate }
+import ./samples { Halves, Sketch, curve, drawn, halves, is_near, sketched_rate }
 
 type Sketches = List<Sketch> where it.size <= 4
 
@@ -28,4 +29,76 @@ test "conditioning the causes conditions their total" (sketches: Sketches, count
   aged = drawn_causes(sketches).given_lasted(halves(count))
   expect aged == Causes.of(aged.list)
   expect aged.total == drawn_causes(sketches).total.given_lasted(halves(count))
+}
+
+fn shares_of(made: Causes, before: Age? = none) -> List<F64> {
+  (made.shares(before) else panic("nothing ends")).values()
+}
+
+fn are_near(actual: [F64], expected: [F64]) -> Bool {
+  actual.size == expected.size and every at in 0..actual.size { is_near(actual[at], expected[at]) }
+}
+
+test "constant rates share the blame in proportion" {
+  pump = causes([("shock", Curve.constant(0.1)), ("wear", Curve.constant(0.3))])
+  expect pump.shares()?.keys() == ["shock", "wear"]
+  expect are_near(shares_of(pump), [0.25, 0.75])
+  expect are_near(shares_of(pump, 0.000001), [0.25, 0.75])
+}
+
+test "one cause can take over from another where the total has no breakpoint" {
+  relay = causes([("early", curve([(0, 0.5), (2, 0)])), ("late", curve([(0, 0), (2, 0.5)]))])
+  expect relay.total == Curve.constant(0.5)
+  expect are_near(shares_of(relay), [0.6321205588285577, 0.36787944117144233])
+  expect shares_of(relay, 2) == [1.0, 0.0]
+  expect shares_of(relay.given_lasted(2)) == [0.0, 1.0]
+}
+
+test "shares are of the lives that end, when some never do" {
+  trial = causes([("price", curve([(0, 0.01), (1, 0)])), ("bugs", curve([(0, 0.04), (1, 0)]))])
+  expect trial.total.expected_life() == :unbounded
+  expect are_near(shares_of(trial), [0.2, 0.8])
+}
+
+test "there are no shares if nothing ends" {
+  expect causes([]).shares() is none
+  expect causes([("idle", Curve.constant(0))]).shares() is none
+  expect causes([("shock", Curve.constant(1))]).shares(0) is none
+
+  wear = causes([("wear", curve([(0, 0), (2, 0.3), (3, 0)]))])
+  expect wear.shares(2) is none and wear.given_lasted(3).shares() is none
+  expect shares_of(wear, 2.000001) == [1.0]
+}
+
+test "the blame is split at the ends of the ranges" {
+  least = Curve.constant(0.000000000001)
+  expect shares_of(causes([("a", least), ("b", least)]), 0.000001) == [0.5, 0.5]
+
+  last = Curve.constant(max_rate - 1).delayed(risks.max_age)
+  expect are_near(shares_of(causes([("a", least), ("b", last)])), [1.0 - at_last_age, at_last_age])
+}
+
+const at_last_age = (-9.223372036854775807).exp()
+
+test "shares agree with a slow integral" (sketches: Sketches, limit: Halves?) {
+  before = limit.map(count => halves(count))
+  chances = sketches.map(sketch => {
+    samples.integral(sketches, 0, before, age => F64(sketched_rate(sketch, age)))
+  })
+
+  found = drawn_causes(sketches).shares(before)
+  expect (found is none) == (chances.sum() == 0.0)
+  shares = (found else return).values()
+  expect is_near(shares.sum(), 1.0)
+  for index, share in shares {
+    expect 0.0 <= share <= 1.0 and share.is_near(chances[index] / chances.sum(), 1e-8)
+    expect (share == 0.0) == (chances[index] == 0.0)
+  }
+}
+
+test "the order of the causes changes no digit of a share" (sketches: Sketches, seed: u64) {
+  made = drawn_causes(sketches)
+  var shuffled = copy made.list, rng = random.new(seed)
+  rng.shuffle(edit shuffled)
+  expect Causes.of(shuffled).shares() == made.shares()
 }

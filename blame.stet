@@ -1,0 +1,67 @@
+// Splits the blame for an ending among its causes.
+
+part of risks
+
+// Each cause's share of the endings, by name. With `before`, only the endings before that age
+// count. The shares add up to 1, even if some lives never end. It's none if no life can end.
+pub fn Causes.shares(self, before: Age? = none) -> Map<Text, F64>? {
+  claim (result is none) == every age: Age {
+    if is_before(age, before) { @total.rate_at(age) == 0 }
+  }
+
+  first_risk = try @total.stretches.first_where(stretch => stretch.rate > 0)
+  prove @total.rate_at(first_risk.from) > 0
+  if not is_before(first_risk.from, before) { return none }
+
+  spans = @spans(before)
+  chances = @list.map(cause => spans.chance_of_ending_by(cause.curve))
+
+  // An exact sum doesn't depend on the order of the causes, and is never less than one of them.
+  all = math.exact_sum(chances)
+  var shares = Map<Text, F64>()
+  for index, cause in @list { shares[cause.name] = chances[index] / all }
+  shares
+}
+
+// Spans of age in which no cause changes its rate, with the mean time that a life is at risk in
+// each.
+type Spans { starts: List<Age>, times: List<F64> } where starts.size == times.size
+
+fn Causes.spans(self, before: Age?) -> Spans {
+  // The total's own breakpoints won't do, since it has none where one cause takes over from
+  // another.
+  var starts = @list.flat_map(cause => cause.curve.stretches.map(stretch => stretch.from))
+  starts.retain(start => is_before(start, before))
+  starts.sort_by_int(start => start.units)
+  starts.dedup()
+
+  var times = List<F64>()
+  for index, from in starts {
+    end = earlier(starts.get(index + 1), before)
+    rate = @total.rate_at(from)
+
+    // No time is at risk where no cause is at work, though that span may go on forever.
+    times.push(
+      if rate == 0 {
+        0.0
+      } else {
+        @total.chance_of_lasting(from) * time_lived(Stretch { from, rate }, end)
+      }
+    )
+  }
+
+  Spans { starts, times }
+}
+
+// The chance that one cause is what ends a life: each of its rates, times the time spent at it.
+fn Spans.chance_of_ending_by(self, cause: Curve) -> F64 {
+  var chance = math.ExactSum.new(), first = 0
+  for index, stretch in cause.stretches {
+    end = cause.end_of(index)
+    count = @starts[first..].partition_point(start => is_before(start, end))
+    chance.add(F64(stretch.rate) * math.sum(@times[first..first + count]))
+    first += count
+  }
+
+  chance.value()
+}
