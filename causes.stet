@@ -38,14 +38,6 @@ pub fn Causes.given_lasted(self, age: Age) -> Causes {
   prove every more: Age {
     rate_in(total.stretches, more) == total_rate(curves_of(list), more)
   } by {
-    rate_past_last_age(@total.stretches, age + more)
-    prove every cause in @list {
-      rate_in(cause.curve.stretches, age + more)
-        == rate_in(cause.curve.stretches, min(age + more, max_age))
-    } by {
-      rate_past_last_age(cause.curve.stretches, age + more)
-    }
-
     shifted_total(curves_of(@list), curves_of(list), min(age + more, max_age), more)
   }
 

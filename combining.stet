@@ -17,11 +17,6 @@ pub fn Curve.plus(self, other: Curve) -> Curve fails Problem {
   var sums = List<Stretch>(), left = 0, right = 0, from: Age = 0
   loop {
     invariant covers(ours, left, from) and covers(theirs, right, from)
-    invariant if sums.is_empty() {
-      from == 0
-    } else {
-      is_in_order(sums) and sums[sums.size - 1].from < from
-    }
 
     invariant every age: Age {
       if age < from {
@@ -63,10 +58,6 @@ pub fn Curve.sum(curves: [Curve]) -> Curve fails Problem {
 
   // Adding by halves copies each breakpoint a few times, and not once for every curve.
   half = curves.size / 2
-  prove every age: Age {
-    total_rate(curves, age) == total_rate(curves[..half], age) + total_rate(curves[half..], age)
-  }
-
   Curve.sum(curves[..half]).plus(Curve.sum(curves[half..]))
 }
 
@@ -85,7 +76,6 @@ pub fn Curve.scaled(self, factor: Factor, rounding: Round? = none) -> Curve fail
 
   var products = List<Stretch>()
   for index, stretch in @stretches {
-    invariant products.size == index
     invariant every done in 0..index { products[done].from == @stretches[done].from }
     invariant rounding is not none or every done in 0..index {
       is_product(products[done].rate, @stretches[done].rate, factor)

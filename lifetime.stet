@@ -28,9 +28,7 @@ pub fn Curve.expected_remaining_life(self, age: Age) -> ExpectedLife {
   // Conditioning first is exact. Dividing by the chance of getting this far would give 0 / 0 at a
   // great age.
   ahead = @given_lasted(age)
-  prove ahead.final_rate() == @final_rate() by {
-    rate_of_covering(@stretches, @stretches.size - 1, age + max_age)
-  }
+  prove ahead.final_rate() == @final_rate()
 
   var time = math.ExactSum.new()
   for index, stretch in ahead.stretches {
@@ -67,9 +65,6 @@ fn running_hazards(stretches: [Stretch]) -> List<Hazard> {
 
   var hazards: List<Hazard> = [0]
   for index in 1..stretches.size {
-    invariant hazards.size == index
-    invariant every done in 0..index { hazards[done] == hazard_in(stretches, stretches[done].from) }
-
     proof hazard_of_covering(stretches, index - 1, stretches[index].from)
     hazards.push(hazards[index - 1] + hazard_until(stretches[index - 1], stretches[index].from))
   }

@@ -23,7 +23,6 @@ pub fn sum_ignores_order(curves: [Curve], shuffled: [Curve]) -> Bool {
   proved require is_permutation(curves, shuffled)
   claim result
 
-  prove every age: Age { total_rate(curves, age) == total_rate(shuffled, age) }
   is_same(sum_of_all(curves), sum_of_all(shuffled))
 }
 

@@ -76,8 +76,6 @@ pub fn Curve.of(stretches: [Stretch]) -> Curve fails Problem {
   // lengths that were given in place of ages.
   if stretches.is_empty() or stretches[0].from != 0 { fail :not_from_zero }
   for index in 1..stretches.size {
-    invariant is_in_order(stretches[..index])
-
     if stretches[index].from <= stretches[index - 1].from { fail :out_of_order(index) }
   }
 
@@ -98,9 +96,10 @@ fn joined(stretches: [Stretch]) -> Curve {
 
   var kept: List<Stretch> = [stretches[0]]
   for index in 1..stretches.size {
-    invariant is_in_order(kept) and has_no_repeats(kept)
     invariant kept[kept.size - 1].from <= stretches[index - 1].from
     invariant kept[kept.size - 1].rate == stretches[index - 1].rate
+
+    // Leaving out a stretch that repeats a rate changes the rate at no age.
     invariant every age: Age { rate_in(kept, age) == rate_in(stretches[..index], age) }
 
     if stretches[index].rate != stretches[index - 1].rate { kept.push(stretches[index]) }

@@ -20,11 +20,6 @@ pub fn Curve.delayed(self, delay: Age) -> Curve fails Problem {
     moved.push(Stretch { ..stretch, from: stretch.from + delay })
   }
 
-  prove is_in_order(moved)
-  prove every age: Age {
-    if age < delay { covers(moved, 0, age) } else { covers(moved, @index_at(age - delay) + 1, age) }
-  }
-
   joined(moved)
 }
 
@@ -43,7 +38,6 @@ pub fn Curve.spliced(self, at: Age, later: Curve) -> Curve {
   pieces.push(Stretch { from: at, rate: later.stretches[resumed].rate })
   pieces.extend(later.stretches[resumed + 1..])
 
-  prove is_in_order(pieces)
   prove every age: Age {
     if age < at { covers(pieces, @index_at(age), age) }
   }
@@ -65,12 +59,6 @@ pub fn Curve.given_lasted(self, age: Age) -> Curve {
   var ahead: List<Stretch> = [Stretch { from: 0, rate: @stretches[current].rate }]
   for stretch in @stretches[current + 1..] {
     ahead.push(Stretch { ..stretch, from: stretch.from - age })
-  }
-
-  prove is_in_order(ahead)
-  prove every more: Age { covers(ahead, index_in(ahead, more), more) }
-  prove every more: Age {
-    covers(@stretches, current + index_in(ahead, more), age + more)
   }
 
   joined(ahead)

@@ -39,10 +39,10 @@ proof fn mixed_number_keeps_order(a: Half, a_part: Half, b: Half, b_part: Half) 
   claim 0.0 <= mixed_number(a, a_part) <= mixed_number(b, b_part) <= 1e11
 
   if a < b {
-    prove F64(a_part) / F64(half_limit) <= 1.0
     prove mixed_number(a, a_part) <= F64(a) + 1.0
+
+    // Whole numbers this small are exact, so the fraction can't round past the next one.
     prove F64(a) + 1.0 == F64(a + 1)
-    prove F64(a + 1) <= F64(b)
     prove F64(b) <= mixed_number(b, b_part)
   }
 }
@@ -72,6 +72,7 @@ proof fn five_doublings_keep_order(a: F64, b: F64) {
   claim doubled_five_times(b) <= 1e23
   claim if b <= 0.048 { doubled_five_times(b) <= 4.0 }
 
+  // There's one step for each doubling.
   doubling_keeps_order(a, b)
   doubling_keeps_order(doubled(a), doubled(b))
   doubling_keeps_order(doubled(doubled(a)), doubled(doubled(b)))
@@ -92,14 +93,4 @@ proof fn division_reverses_order(a: F64, b: F64) {
 proof fn sixteenth_power_keeps_order(a: F64, b: F64) {
   require 0.0 <= a <= b <= 1.0
   claim sixteenth_power(a) <= sixteenth_power(b)
-
-  squaring_keeps_order(a, b)
-  squaring_keeps_order(squared(a), squared(b))
-  squaring_keeps_order(squared(squared(a)), squared(squared(b)))
-  squaring_keeps_order(squared(squared(squared(a))), squared(squared(squared(b))))
-}
-
-proof fn squaring_keeps_order(a: F64, b: F64) {
-  require 0.0 <= a <= b <= 1.0
-  claim 0.0 <= squared(a) <= squared(b) <= 1.0
 }

@@ -21,7 +21,6 @@ pub proof fn same_rates_are_same_curve(a: Curve, b: Curve) {
   claim a == b
 
   same_start(a.stretches, b.stretches, a.stretches.size + b.stretches.size)
-  prove a.stretches == b.stretches
 }
 
 // Two such lists agree on their first `count` places, including whether they have them.
@@ -50,23 +49,9 @@ proof fn has_same_next(a: [Stretch], b: [Stretch], index: Int) {
 
   age = a[index].from
   rate_of_covering(a, index, age)
-  if covers(b, index - 1, age) { rate_of_covering(b, index - 1, age) }
-  if covers(b, index, age) { rate_of_covering(b, index, age) }
 }
 
-// The index of the stretch that covers an age.
-spec fn index_in(stretches: [Stretch], age: SignedAge) -> Int {
-  claim if is_in_order(stretches) and age >= 0 { covers(stretches, result, age) }
-
-  last = stretches.last() else return 0
-  if last.from <= age { stretches.size - 1 } else { index_in(stretches[..stretches.size - 1], age) }
-}
-
-// No stretch begins after the last age, so the rate stays as it is there.
-proof fn rate_past_last_age(stretches: [Stretch], age: SignedAge) {
-  claim rate_in(stretches, age) == rate_in(stretches, min(age, max_age))
-}
-
+// If each curve has at one age the rate that its counterpart has at another, so do their totals.
 proof fn shifted_total(before: [Curve], after: [Curve], age: SignedAge, more: SignedAge) {
   require before.size == after.size
   require every index, curve in before {
