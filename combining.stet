@@ -7,6 +7,7 @@ pub fn Curve.plus(self, other: Curve) -> Curve fails Problem {
   spec ours = @stretches
   spec theirs = other.stretches
 
+  claim terminates
   claim succeeds == every age: Age { rate_in(ours, age) + rate_in(theirs, age) <= max_rate }
   claim if succeeds {
     every age: Age {

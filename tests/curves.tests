@@ -31,3 +31,10 @@ test "curves are equal exactly when their rates are" (a: Sketch, b: Sketch) {
   have_same_rates = probes().all(age => sketched_rate(a, age) == sketched_rate(b, age))
   expect (drawn(a) == drawn(b)) == have_same_rates
 }
+
+test "a problem says what to mend" {
+  expect "{risks.Problem.out_of_order(2)}"
+    == "the stretch at index 2 has to begin after the one before it"
+  expect "{risks.Problem.rate_too_large}" == "a rate would be more than 9223372.036854775807"
+  expect "{risks.Problem.repeated_cause("wear")}" == "two causes are named wear"
+}
