@@ -9,6 +9,7 @@ pub fn Curve.plus(self, other: Curve) -> Curve fails Problem {
 
   claim terminates
   claim succeeds == every age: Age { rate_in(ours, age) + rate_in(theirs, age) <= max_rate }
+  claim if fails { fails :rate_too_large }
   claim if succeeds {
     every age: Age {
       rate_in(result.stretches, age) == rate_in(ours, age) + rate_in(theirs, age)
@@ -48,6 +49,7 @@ pub fn Curve.plus(self, other: Curve) -> Curve fails Problem {
 // The curve of a life that any of the risks can end. With none of them, its rate is always zero.
 pub fn Curve.sum(curves: [Curve]) -> Curve fails Problem {
   claim succeeds == every age: Age { total_rate(curves, age) <= max_rate }
+  claim if fails { fails :rate_too_large }
   claim if succeeds {
     every age: Age { rate_in(result.stretches, age) == total_rate(curves, age) }
   }

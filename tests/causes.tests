@@ -25,6 +25,16 @@ test "causes need different names, and a total that fits" {
   expect causes([("a", slight), ("b", Curve.constant(max_rate))]) fails :rate_too_large
 }
 
+test "names are compared byte for byte, and may be empty" {
+  // The last two both print as é.
+  names: List<Text> = ["wear", "Wear", "wear ", "", " ", "\u{e9}", "e\u{301}"]
+  named = names.map(name => (name, Curve.constant(0.1)))
+  expect causes(named).shares()?.keys() == names
+
+  again = names[each(0..names.size)]
+  expect causes(named + [(again, Curve.constant(0))]) fails :repeated_cause(again)
+}
+
 test "conditioning the causes conditions their total" (sketches: Sketches, count: Halves) {
   aged = drawn_causes(sketches).given_lasted(halves(count))
   expect aged == Causes.of(aged.list)
