@@ -77,11 +77,29 @@ pub fn Curve.scaled(self, factor: Factor, rounding: Round? = none) -> Curve fail
     }
   }
 
+  claim if rounding is some(mode) {
+    succeeds == every stretch in @stretches { rounded(stretch.rate, factor, mode) <= max_rate }
+  }
+
+  claim if succeeds and rounding is some(mode) {
+    every age: Age {
+      rate_in(result.stretches, age) == rounded(rate_in(@stretches, age), factor, mode)
+    }
+  }
+
+  claim if fails {
+    fails :rate_too_large or (rounding is none and fails :inexact_rate)
+  }
+
   var products = List<Stretch>()
   for index, stretch in @stretches {
     invariant every done in 0..index { products[done].from == @stretches[done].from }
     invariant rounding is not none or every done in 0..index {
       is_product(products[done].rate, @stretches[done].rate, factor)
+    }
+
+    invariant rounding is not some(mode) or every done in 0..index {
+      products[done].rate == rounded(@stretches[done].rate, factor, mode)
     }
 
     products.push(Stretch { ..stretch, rate: scaled_rate(stretch.rate, factor, rounding) })
@@ -94,6 +112,11 @@ pub fn Curve.scaled(self, factor: Factor, rounding: Round? = none) -> Curve fail
 fn scaled_rate(rate: Rate, factor: Factor, rounding: Round?) -> Rate fails Problem {
   claim if rounding is none { succeeds == scales_exactly(rate, factor) }
   claim if succeeds and rounding is none { is_product(result, rate, factor) }
+  claim if rounding is some(mode) { succeeds == (rounded(rate, factor, mode) <= max_rate) }
+  claim if succeeds and rounding is some(mode) { result == rounded(rate, factor, mode) }
+  claim if fails {
+    fails :rate_too_large or (rounding is none and fails :inexact_rate)
+  }
 
   if rounding is some(mode) { return rate.mul(factor, mode) else fail :rate_too_large }
 
@@ -114,6 +137,30 @@ pub spec fn is_product(product: SignedRate, rate: SignedRate, factor: Factor) ->
 pub spec fn scales_exactly(rate: Rate, factor: Factor) -> Bool {
   product = rate.units * factor.units
   product % 1_000_000_000_000 == 0 and product / 1_000_000_000_000 <= max_rate.units
+}
+
+// A rate times a factor, rounded to 12 places. It may be more than a Rate can hold.
+pub spec fn rounded(rate: SignedRate, factor: Factor, rounding: Round) -> SignedRate {
+  below = rate.units * factor.units / 1_000_000_000_000
+  rest = rate.units * factor.units % 1_000_000_000_000
+  half = 500_000_000_000
+  goes_up = match rounding {
+    :down | :floor => false
+    :up | :ceiling => rest > 0
+    :half_down => rest > half
+    :half_up => rest >= half
+    :half_even => rest > half or (rest == half and below % 2 == 1)
+  }
+
+  SignedRate.units(if goes_up { below + 1 } else { below })
+}
+
+// However it's rounded, a rate is off by less than one in its last place. So a product that needs
+// no rounding gets none.
+pub proof fn rounding_is_slight(rate: Rate, factor: Factor, rounding: Round) {
+  claim (
+    rounded(rate, factor, rounding).units * 1_000_000_000_000 - rate.units * factor.units
+  ).abs() < 1_000_000_000_000
 }
 
 pub spec fn total_rate(curves: [Curve], age: SignedAge) -> SignedRate {

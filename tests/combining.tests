@@ -1,5 +1,5 @@
 import random
-import risks { Curve, max_rate }
+import risks { Curve, SignedRate, max_rate }
 import ./samples { Sketch, curve, drawn, probes, sketched_rate }
 
 test "rates add exactly" {
@@ -49,9 +49,41 @@ test "a scaled rate is rounded only on request, and is then joined with its equa
   expect tiny.scaled(0.5, :down) == curve([(0, 0.000000000001), (1, 0.000000000002)])
 }
 
+// Scales so many 10^-12ths by a quarter, and counts the 10^-12ths that come out.
+fn quarters(rounding: Round) -> List<Int> {
+  [8, 9, 10, 11, 14].map(units => {
+    Curve.constant(SignedRate.units(units)).scaled(0.25, rounding).final_rate().units
+  })
+}
+
+// The exact products are 2, 2.25, 2.5, 2.75 and 3.5.
+test quarters {
+  :down      => [2, 2, 2, 2, 3]
+  :floor     => [2, 2, 2, 2, 3]
+  :half_down => [2, 2, 2, 3, 3]
+  :half_even => [2, 2, 2, 3, 4]
+  :half_up   => [2, 2, 3, 3, 4]
+  :up        => [2, 3, 3, 3, 4]
+  :ceiling   => [2, 3, 3, 3, 4]
+}
+
+test "rounding can take a tiny final rate to zero, which makes the life unbounded" {
+  tiny = curve([(0, 0.000000000003), (1, 0.000000000001)])
+  halved = tiny.scaled(0.5, :half_even)
+  expect halved == curve([(0, 0.000000000002), (1, 0)])
+  expect tiny.expected_life() is :finite(_) and halved.expected_life() == :unbounded
+}
+
 test "a scaled rate that's too large is refused, however it's rounded" {
   largest = Curve.constant(max_rate)
   expect largest.scaled(1) == largest
   expect largest.scaled(1.000000000001) fails :rate_too_large
-  expect largest.scaled(1.000000000001, :down) fails :rate_too_large
+  expect largest.scaled(1.000000000001, each(Round.all)) fails :rate_too_large
+}
+
+test "a product just over the largest rate fits only if it's rounded down" {
+  // The product is half of 10^-12 over.
+  near = Curve.constant(6148914.691236517205)
+  expect near.scaled(1.5, :half_down) == Curve.constant(max_rate)
+  expect near.scaled(1.5, :half_up) fails :rate_too_large
 }
