@@ -6,6 +6,7 @@ part of risks
 pub fn Curve.chance_of_lasting(self, age: Age) -> F64 {
   claim 0.0 <= result <= 1.0
   claim if age == 0 { result == 1.0 }
+  claim result == decay.chance(hazard_in(@stretches, age))
 
   decay.chance(@hazard_by(age))
 }
@@ -16,26 +17,26 @@ pub type ExpectedLife = finite(F64) | unbounded
 pub fn Curve.expected_life(self) -> ExpectedLife {
   claim (result is :unbounded) == (@final_rate() == 0)
 
-  @expected_remaining_life(0)
+  if @final_rate() == 0 { return :unbounded }
+
+  var time = math.ExactSum.new()
+  for index, stretch in @stretches {
+    time.add(decay.chance(@hazards[index]) * time_lived(stretch, @end_of(index)))
+  }
+
+  :finite(time.value())
 }
 
 // How much longer something lasts on average, if it has lasted to an age.
 pub fn Curve.expected_remaining_life(self, age: Age) -> ExpectedLife {
   claim (result is :unbounded) == (@final_rate() == 0)
-
-  if @final_rate() == 0 { return :unbounded }
+  claim identical(result, @given_lasted(age).expected_life())
 
   // Conditioning first is exact. Dividing by the chance of getting this far would give 0 / 0 at a
   // great age.
   ahead = @given_lasted(age)
   prove ahead.final_rate() == @final_rate()
-
-  var time = math.ExactSum.new()
-  for index, stretch in ahead.stretches {
-    time.add(decay.chance(ahead.hazards[index]) * time_lived(stretch, ahead.end_of(index)))
-  }
-
-  :finite(time.value())
+  ahead.expected_life()
 }
 
 // The mean time that's lived in a stretch, by something that enters it.

@@ -10,6 +10,13 @@ pub proof fn chance_of_lasting_never_rises(curve: Curve, younger: Age, older: Ag
   decay.chance_never_rises(curve.hazard_by(younger), curve.hazard_by(older))
 }
 
+// The expected life is what remains at age 0, to the last digit.
+pub proof fn life_is_what_remains_at_zero(curve: Curve) {
+  claim identical(curve.expected_life(), curve.expected_remaining_life(0))
+
+  same_rates_are_same_curve(curve, curve.given_lasted(0))
+}
+
 proof fn hazard_never_falls(stretches: [Stretch], younger: SignedAge, older: SignedAge) {
   require younger <= older
   claim hazard_in(stretches, younger) <= hazard_in(stretches, older)

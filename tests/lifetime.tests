@@ -53,6 +53,12 @@ test "at a constant rate, age makes no difference" {
   expect Curve.constant(0.25).expected_remaining_life(max_age) == :finite(4.0)
 }
 
+test "the expected life is what remains at age 0, however steeply the curve starts" {
+  burn_in = curve([(0, each(0.5, 2, 1000, max_rate)), (0.000001, 0.25)])
+  expect burn_in.expected_life() == burn_in.expected_remaining_life(0)
+  expect remaining(burn_in, 0) < 4.0 and remaining(burn_in, 0.000001) == 4.0
+}
+
 test "a delay adds to the expected life" {
   expect Curve.constant(0.25).delayed(3).expected_life() == :finite(7.0)
   expect remaining(Curve.constant(0.25).delayed(3), 1) == 6.0
