@@ -1,4 +1,6 @@
+import random
 import risks { Curve, max_age, max_rate }
+import ./reference
 import ./samples { Halves, Sketch, curve, drawn, halves, is_near, probes, sketched_rate }
 
 test "the chance of lasting falls with the area under the curve" {
@@ -90,4 +92,33 @@ test "the remaining life is the area under the chance of lasting" (sketch: Sketc
 
   time = samples.integral([sketch], age, none, _ => 1.0)
   expect remaining(made, age).is_near(time, 1e-7)
+}
+
+test "a life can come nearly all from a tail that almost nothing reaches" {
+  expect is_near(remaining(curve([(0, 1000), (0.03, 0.000000000001)]), 0), 0.09457622968840165)
+}
+
+test "the few who get through a long stretch live on at the next rate" {
+  expect is_near(remaining(curve([(0, 1), (11, 0.5)]), 0), 1.0000167017007902)
+}
+
+test "chances are as close as README.md says, for rates and ages of every size" (seed: u64) {
+  var rng = random.new(seed)
+  plan = samples.mixed_plan(edit rng)
+  age = samples.mixed_age(edit rng, plan)
+  expected = reference.chance(plan, age)
+  allowed = expected * (5e-15 + 2e-15 * reference.area(plan, age)) + 5e-324
+  expect curve(plan).chance_of_lasting(age).is_near(expected, allowed)
+}
+
+test "lives are as close as README.md says, for rates and ages of every size" (seed: u64) {
+  var rng = random.new(seed)
+  plan = samples.mixed_plan(edit rng)
+  for age in [0, samples.mixed_age(edit rng, plan)] {
+    if plan[plan.size - 1].1 == 0 {
+      expect curve(plan).expected_remaining_life(age) == :unbounded
+    } else {
+      expect is_near(remaining(curve(plan), age), reference.remaining_life(plan, age))
+    }
+  }
 }

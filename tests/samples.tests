@@ -1,6 +1,8 @@
 // Curves for the other tests to use.
 
-import risks { Age, Curve, Rate, SignedAge, SignedRate, Stretch, max_age }
+import random
+import risks { Age, Curve, Rate, SignedAge, SignedRate, Stretch, max_age, max_rate }
+import ./reference { Plan }
 
 pub fn curve(stretches: [(Age, Rate)]) -> Curve {
   Curve.of(stretches.map(((from, rate)) => Stretch { from, rate }))
@@ -57,4 +59,38 @@ pub fn integral(sketches: [Sketch], from: Age, until: Age?, weight: fn(Age) -> F
   }
 
   total
+}
+
+// A generated curve whose rates and lengths are of every size, side by side. It has up to 6
+// stretches, or now and then up to 30.
+pub fn mixed_plan(edit rng: random.Rng, top_rate: Rate = max_rate) -> Plan {
+  var plan = Plan(), from = 0
+  for _ in 0..=rng.below(if rng.below(8) == 0 { 30 } else { 6 }) {
+    rate = if rng.below(5) == 0 { 0 } else { any_size(edit rng, top_rate.units) }
+    plan.push((SignedAge.units(from), SignedRate.units(rate)))
+
+    // Lengths that had nothing to do with the rates would nearly all end every life or none. So
+    // most are picked to give an area from 0.001 to 1000.
+    length = if rate == 0 or rng.below(4) == 0 {
+      any_size(edit rng, max_age.units)
+    } else {
+      (10.0.pow(15.0 + 6.0 * rng.float()) / F64(rate)).to_int_clamped(1, max_age.units)
+    }
+
+    from = from.checked_add(length) else break
+  }
+
+  plan
+}
+
+// A number from 1 to `top`, which is as likely to have few digits as many.
+fn any_size(edit rng: random.Rng, top: Int) -> Int {
+  F64(top).pow(rng.float()).to_int_clamped(1, top)
+}
+
+// An age at one of a plan's breakpoints, or past it by a time of any size.
+pub fn mixed_age(edit rng: random.Rng, plan: Plan) -> Age {
+  (from, _) = plan[rng.below(plan.size)]
+  if rng.below(3) == 0 { return from }
+  from.checked_add(SignedAge.units(any_size(edit rng, max_age.units))) else max_age
 }
