@@ -1,5 +1,6 @@
 import random
-import risks { Age, Cause, Causes, Curve, max_rate }
+import risks { Age, Cause, Causes, Curve, SignedRate, max_rate }
+import ./reference { Plan }
 import ./samples { Halves, Sketch, curve, drawn, halves, is_near, sketched_rate }
 
 type Sketches = List<Sketch> where it.size <= 4
@@ -89,6 +90,62 @@ test "the blame is split at the ends of the ranges" {
 }
 
 const at_last_age = (-9.223372036854775807).exp()
+
+test "a rare cause keeps its share, to as many digits as a common one" {
+  rare = causes([("common", Curve.constant(1)), ("rare", Curve.constant(0.000000000001))])
+  expect are_near(shares_of(rare), [0.999999999999, 9.99999999999e-13])
+
+  // This one is rare because few lives reach it. Its share is half of e^-600.
+  late = causes([("common", Curve.constant(1)), ("late", curve([(0, 0), (600, 1)]))])
+  expect is_as_close_as_promised(shares_of(late)[1], 1.3251982765021554e-261)
+}
+
+test "a share that's too small for a float is 0, and is still listed" {
+  late = causes([("late", curve([(0, 0), (800, 1)])), ("common", Curve.constant(1))])
+  expect shares_of(late) == [0.0, 1.0]
+}
+
+// The error that README.md allows.
+fn is_as_close_as_promised(share: F64, expected: F64) -> Bool {
+  share.is_near(expected, 2e-12 * expected + 1e-310)
+    and (expected < 1e-20 or is_near(share, expected))
+}
+
+// Up to four plans, whose total can't be too large.
+fn mixed_plans(edit rng: random.Rng) -> List<Plan> {
+  count = 1 + rng.below(4)
+  List.filled_by(count, _ => samples.mixed_plan(edit rng, SignedRate.units(max_rate.units / count)))
+}
+
+fn planned_causes(plans: [Plan]) -> Causes {
+  causes(List.filled_by(plans.size, index => ("{index}", curve(plans[index]))))
+}
+
+test "shares are as close as README.md says, for rates and ages of every size" (seed: u64) {
+  var rng = random.new(seed)
+  plans = mixed_plans(edit rng)
+  before: Age? = if rng.below(2) == 0 { none } else { samples.mixed_age(edit rng, plans[0]) }
+  expected = reference.shares(plans, before)
+  expect (planned_causes(plans).shares(before) is none) == (expected is none)
+  for index, share in expected else [] {
+    expect is_as_close_as_promised(shares_of(planned_causes(plans), before)[index], share)
+  }
+}
+
+test "every ending is blamed on a cause that was at work, whatever the sizes" (seed: u64) {
+  var rng = random.new(seed)
+  plans = mixed_plans(edit rng)
+  before: Age? = if rng.below(4) == 0 { none } else { samples.mixed_age(edit rng, plans[0]) }
+  made = planned_causes(plans)
+  shares = made.shares(before) else return
+  expect shares.values().sum().is_near(1.0, 1e-15)
+  for index, share in shares.values() {
+    expect 0.0 <= share <= 1.0
+    expect share == 0.0 or reference.is_at_work(plans[index], before)
+  }
+
+  expect Causes.of(made.list.reversed()).shares(before) == shares
+}
 
 test "shares agree with a slow integral" (sketches: Sketches, limit: Halves?) {
   before = limit.map(count => halves(count))

@@ -30,6 +30,29 @@ pub fn remaining_life(plan: Plan, age: Age) -> F64 {
   ratio(life, one())
 }
 
+// Each plan's share of the endings before an age, or none if there are no endings.
+pub fn shares(plans: [Plan], before: Age?) -> List<F64>? {
+  var blames = List.filled(plans.size, Integer.from_int(0)), all = Integer.from_int(0)
+  for (from, until) in spans(plans, 0, before) {
+    rates = plans.map(plan => rate_at(plan, from).units)
+    if rates.sum() == 0 { continue }
+
+    ended = ending(plans, 0, from, until)
+    all = all.add(ended)
+    for index, rate in rates {
+      blames[index] = blames[index].add(over(ended.mul_int(rate), rates.sum()))
+    }
+  }
+
+  if all.is_zero() { return none }
+  blames.map(blame => ratio(blame, all))
+}
+
+// Whether a plan has any risk before an age.
+pub fn is_at_work(plan: Plan, before: Age?) -> Bool {
+  spans([plan], 0, before).any(((from, _)) => rate_at(plan, from) > 0)
+}
+
 fn rate_at(plan: Plan, age: Age) -> Rate {
   (plan.last_where(((from, _)) => from <= age) else panic("a plan begins at 0")).1
 }
@@ -100,4 +123,5 @@ test "the reference gives the nearest float to known answers" {
   expect chance([(0, 0.5), (2, 699)], 3) == 9.85967654375977e-305
   expect remaining_life([(0, 1000), (0.03, 0.000000000001)], 0) == 0.09457622968840165
   expect remaining_life([(0, 7), (1, 0), (3, 1), (14, 0.5)], 2) == 2.0000167017007904
+  expect shares([[(0, 1)], [(0, 0), (1, 2)]], 2) == [0.7626095065919816, 0.23739049340801846]
 }
