@@ -6,8 +6,10 @@ part of risks
 // count. The shares add up to 1, even if some lives never end. It's none if no life can end.
 pub fn Causes.shares(self, before: Age? = none) -> Map<Text, F64>? {
   claim (result is none) == every age: Age {
-    if is_before(age, before) { @total.rate_at(age) == 0 }
+    if before is not some(limit) or age < limit { @total.rate_at(age) == 0 }
   }
+
+  claim if result is some(found) { found.keys() == @list.map(cause => cause.name) }
 
   first_risk = try @total.stretches.first_where(stretch => stretch.rate > 0)
   prove @total.rate_at(first_risk.from) > 0
@@ -19,7 +21,12 @@ pub fn Causes.shares(self, before: Age? = none) -> Map<Text, F64>? {
   // An exact sum doesn't depend on the order of the causes, and is never less than one of them.
   all = math.exact_sum(chances)
   var shares = Map<Text, F64>()
-  for index, cause in @list { shares[cause.name] = chances[index] / all }
+  for index, cause in @list {
+    invariant shares.keys() == @list[..index].map(done => done.name)
+
+    shares[cause.name] = chances[index] / all
+  }
+
   shares
 }
 
