@@ -5,11 +5,15 @@ part of risks
 // Each cause's share of the endings, by name. With `before`, only the endings before that age
 // count. The shares add up to 1, even if some lives never end. It's none if no life can end.
 pub fn Causes.shares(self, before: Age? = none) -> Map<Text, F64>? {
-  claim (result is none) == every age: Age {
-    if before is not some(limit) or age < limit { @total.rate_at(age) == 0 }
-  }
-
+  claim (result is none) == is_idle(@total, before)
   claim if result is some(found) { found.keys() == @list.map(cause => cause.name) }
+
+  // A cause is only blamed if it was at work.
+  claim if result is some(found) {
+    every cause in @list {
+      if is_idle(cause.curve, before) { not (found[cause.name] > 0.0) }
+    }
+  }
 
   first_risk = try @total.stretches.first_where(stretch => stretch.rate > 0)
   prove @total.rate_at(first_risk.from) > 0
@@ -23,6 +27,7 @@ pub fn Causes.shares(self, before: Age? = none) -> Map<Text, F64>? {
   var shares = Map<Text, F64>()
   for index, cause in @list {
     invariant shares.keys() == @list[..index].map(done => done.name)
+    invariant every done in 0..index { identical(shares[@list[done].name], chances[done] / all) }
 
     shares[cause.name] = chances[index] / all
   }
@@ -33,8 +38,13 @@ pub fn Causes.shares(self, before: Age? = none) -> Map<Text, F64>? {
 // Spans of age in which no cause changes its rate, with the mean time that a life is at risk in
 // each.
 type Spans { starts: List<Age>, times: List<F64> } where starts.size == times.size
+  claim every later in 0..@starts.size {
+    every index in 0..later { @starts[index] <= @starts[later] }
+  }
 
 fn Causes.spans(self, before: Age?) -> Spans {
+  claim every start in result.starts { is_before(start, before) }
+
   // The total's own breakpoints won't do, since it has none where one cause takes over from
   // another.
   var starts = @list.flat_map(cause => cause.curve.stretches.map(stretch => stretch.from))
@@ -62,13 +72,32 @@ fn Causes.spans(self, before: Age?) -> Spans {
 
 // The chance that one cause is what ends a life: each of its rates, times the time spent at it.
 fn Spans.chance_of_ending_by(self, cause: Curve) -> F64 {
+  spec is_absent = every start in @starts { rate_in(cause.stretches, start) == 0 }
+  claim if is_absent { result == 0.0 }
+
   var chance = math.ExactSum.new(), first = 0
   for index, stretch in cause.stretches {
+    invariant if is_absent { identical(chance, math.ExactSum.new()) }
+    invariant first == @starts.size
+      or index == cause.stretches.size
+      or cause.stretches[index].from <= @starts[first]
+
     end = cause.end_of(index)
     count = @starts[first..].partition_point(start => is_before(start, end))
-    chance.add(F64(stretch.rate) * math.sum(@times[first..first + count]))
+    if stretch.rate > 0 and count > 0 {
+      prove covers(cause.stretches, index, @starts[first])
+      chance.add(F64(stretch.rate) * math.sum(@times[first..first + count]))
+    }
+
     first += count
   }
 
   chance.value()
+}
+
+// Whether a curve's rate is zero at every age, or at every age before the one that's given.
+pub spec fn is_idle(curve: Curve, before: Age?) -> Bool {
+  every age: Age {
+    if before is not some(limit) or age < limit { rate_in(curve.stretches, age) == 0 }
+  }
 }
