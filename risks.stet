@@ -68,6 +68,14 @@ pub Curve is Equal
 // Makes a curve from its stretches, and joins neighbors that have the same rate.
 pub fn Curve.of(stretches: [Stretch]) -> Curve fails Problem {
   claim succeeds == is_in_order(stretches)
+  claim (fails :not_from_zero) == (stretches.is_empty() or stretches[0].from != 0)
+  claim if fails { fails :not_from_zero or fails :out_of_order(_) }
+  claim if fails :out_of_order(index) {
+    0 < index < stretches.size
+      and is_in_order(stretches[..index])
+      and stretches[index].from <= stretches[index - 1].from
+  }
+
   claim if succeeds {
     every age: Age { rate_in(result.stretches, age) == rate_in(stretches, age) }
   }

@@ -5,6 +5,7 @@ part of risks
 // The same risk, starting later. Until then, the rate is zero.
 pub fn Curve.delayed(self, delay: Age) -> Curve fails Problem {
   claim succeeds == every stretch in @stretches { stretch.from + delay <= max_age }
+  claim if fails { fails :age_too_large }
   claim if succeeds {
     every age: Age {
       rate_in(result.stretches, age)
