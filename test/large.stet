@@ -1,4 +1,5 @@
 // Puts a million breakpoints through every call. A step that took quadratic time wouldn't finish.
+import math
 import risks { Age, Cause, Causes, Curve, SignedAge, SignedRate, Stretch }
 
 const cause_count = 1000
@@ -16,6 +17,21 @@ fn cause(number: Int) -> Cause {
 
 fn check(holds: Bool, what: Str) {
   if not holds { panic("it's false that {what}") }
+}
+
+// The area under the chance of lasting times a weight. It's the expected life if the weight is 1,
+// and a cause's share if it's that cause's rate. Each strip is a millionth wide, so no rate changes
+// within one, and from age 1 on none changes at all.
+fn weighted_life(total: Curve, weight: Curve) -> F64 {
+  var area = math.ExactSum.new()
+  for at in 0..=1_000_000 {
+    age = SignedAge.units(at)
+    rate = F64(total.rate_at(age))
+    ending = if age == 1 { 1.0 } else { -(-rate / 1e6).expm1() }
+    area.add(F64(weight.rate_at(age)) * total.chance_of_lasting(age) * ending / rate)
+  }
+
+  area.value()
 }
 
 fn main() {
@@ -37,4 +53,11 @@ fn main() {
 
   shares = (causes.shares() else panic("nothing ends")).values()
   check(shares.sum().is_near(1.0, 1e-12) and shares.is_sorted(), "higher rates get more blame")
+
+  // Rounding errors mustn't build up over a million breakpoints.
+  check(life.is_near(weighted_life(total, Curve.constant(1)), 1e-13 * life), "the life is accurate")
+  for number in [0, cause_count / 2, cause_count - 1] {
+    expected = weighted_life(total, causes.list[number].curve)
+    check(shares[number].is_near(expected, 1e-13 * expected), "share {number} is accurate")
+  }
 }
