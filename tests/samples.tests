@@ -62,19 +62,21 @@ pub fn integral(sketches: [Sketch], from: Age, until: Age?, weight: fn(Age) -> F
 }
 
 // A generated curve whose rates and lengths are of every size, side by side. It has up to 6
-// stretches, or now and then up to 30.
+// stretches, or now and then up to 30, which are gentle enough for some lives to reach the last.
 pub fn mixed_plan(edit rng: random.Rng, top_rate: Rate = max_rate) -> Plan {
   var plan = Plan(), from = 0
-  for _ in 0..=rng.below(if rng.below(8) == 0 { 30 } else { 6 }) {
+  is_gentle = rng.below(8) == 0
+  for _ in 0..=rng.below(if is_gentle { 30 } else { 6 }) {
     rate = if rng.below(5) == 0 { 0 } else { any_size(edit rng, top_rate.units) }
     plan.push((SignedAge.units(from), SignedRate.units(rate)))
 
     // Lengths that had nothing to do with the rates would nearly all end every life or none. So
-    // most are picked to give an area from 0.001 to 1000.
-    length = if rate == 0 or rng.below(4) == 0 {
+    // most are picked to give an area from 0.001 to 1000, or to 1 if it's gentle.
+    length = if rate == 0 or (not is_gentle and rng.below(4) == 0) {
       any_size(edit rng, max_age.units)
     } else {
-      (10.0.pow(15.0 + 6.0 * rng.float()) / F64(rate)).to_int_clamped(1, max_age.units)
+      area = 0.001 * (if is_gentle { 1e3 } else { 1e6 }).pow(rng.float())
+      (area * 1e18 / F64(rate)).to_int_clamped(1, max_age.units)
     }
 
     from = from.checked_add(length) else break
