@@ -19,7 +19,10 @@ pub fn Causes.of(take list: List<Cause>) -> Causes fails Problem {
       and every age: Age { total_rate(curves_of(old list), age) <= max_rate })
 
   claim if succeeds { result.list == old list }
-  claim if fails and has_different_names(old list) { fails :rate_too_large }
+  claim if fails {
+    if has_different_names(old list) { fails :rate_too_large } else { fails :repeated_cause(_) }
+  }
+
   claim if fails :repeated_cause(name) {
     any later, cause in old list {
       cause.name == name and any index in 0..later { (old list)[index].name == name }
