@@ -71,7 +71,9 @@ A call that's refused fails with a `Problem`, which prints the reason.
   `Age.of(try SignedAge.from_float(x, :half_even))`. Those give none for a negative number, whereas
   passing one where an `Age` or a `Rate` is expected is a bug, and panics.
 - **Chances, lives and shares are F64s.** A chance's relative error is within 5e-15 + 2e-15 × area,
-  until it's under 1e-307 and a float has fewer digits.
+  until it's under 1e-307 and a float has fewer digits. A life's is within 1e-13, and so is a
+  share's, down to a share of 1e-20. A rarer cause's is within 2e-12, until its share is under
+  1e-297, from where it has fewer digits and at last is 0.
 
 `rate_at` and `chance_of_lasting` are binary searches, and the other calls on a curve or two take
 linear time. `shares` adds up to one number for each cause and breakpoint. A thousand causes, with a
@@ -80,20 +82,37 @@ million breakpoints in all, go through every call in under two seconds.
 ## What's proved
 
 - The chance of lasting is 1 at age 0, stays between 0 and 1, and never rises with age. That's
-  proved of the very floats that are returned, rounding included.
+  proved of the very floats that are returned, rounding included. It's worked out from the exact
+  area under the curve. How close it is to e^-area is only tested.
 - Making, adding, delaying, splicing and conditioning a curve, and scaling one without rounding,
   give exactly the right rate at every age. They're refused only for stretches that are out of order
   or don't begin at 0, or for a number that doesn't fit its type.
+- Scaling with rounding gives the exact product at every age, rounded in the way that you name,
+  which is off by less than 1e-12. It's refused only if a rounded rate is too large.
 - Curves add up to the same curve in any order or grouping. If one order is refused, all are.
 - Curves with the same rate at every age have the same breakpoints, and are `==`.
 - The expected life is unbounded exactly when the final rate is zero.
-- The `total` of some causes is the sum of their rates, also after conditioning. There are no shares
-  exactly when that total is zero at every age that's asked about.
+- The remaining life at an age is the expected life of the curve conditioned on that age, and at age
+  0 it's the expected life, to the last digit. The number itself is only tested.
+- `Causes.of` accepts a list exactly when its names differ, byte for byte, and its total rate fits
+  at every age. The `total` is the sum of the causes' rates, also after conditioning.
+- There are no shares exactly when that total is zero at every age that's asked about. Otherwise
+  every cause is listed, in the order given, and one whose rate is zero at all those ages never gets
+  a share above 0. The other shares' sizes are only tested.
+- A refusal by `Curve.of`, `plus`, `sum`, `delayed` or `Causes.of` names a problem that the input
+  has. For `Curve.of`, the index is that of the first stretch that's out of order.
 
 ## What's only tested
 
-- How close the chances, expected lives and shares are to their true values. They're compared with
-  known answers, with `F64.exp` and with a slow numerical integral.
-- That shares add up to 1, to within rounding, that they don't depend on the order of the causes,
-  and that a cause which wasn't at work gets 0.
-- Scaling with rounding, and when `Causes.of` refuses a list.
+- How close the chances, expected lives and shares are to their true values. The bounds above are
+  tested against [the textbook formulas in big integers](tests/reference.tests), on drawn curves
+  that mix rates and ages of every size. There are also known answers, a slow numerical integral,
+  and a life and three shares over a million breakpoints.
+- That shares lie between 0 and 1, that they add up to 1, to within rounding, and that they don't
+  depend on the order of the causes.
+- That a life or a share is never NaN, so that a cause which wasn't at work gets exactly 0.
+- Which of its two problems scaling without rounding reports, and the words of each problem.
+
+## What's checked at run time
+
+A negative number that's passed as an `Age`, a `Rate` or a `Factor` panics at the call.
