@@ -78,6 +78,8 @@ fn Spans.chance_of_ending_by(self, cause: Curve) -> F64 {
   var chance = math.ExactSum.new(), first = 0
   for index, stretch in cause.stretches {
     invariant if is_absent { identical(chance, math.ExactSum.new()) }
+
+    // The spans that are left begin in this stretch, or after it.
     invariant first == @starts.size
       or index == cause.stretches.size
       or cause.stretches[index].from <= @starts[first]

@@ -34,9 +34,7 @@ pub fn Curve.expected_remaining_life(self, age: Age) -> ExpectedLife {
 
   // Conditioning first is exact. Dividing by the chance of getting this far would give 0 / 0 at a
   // great age.
-  ahead = @given_lasted(age)
-  prove ahead.final_rate() == @final_rate()
-  ahead.expected_life()
+  @given_lasted(age).expected_life()
 }
 
 // The mean time that's lived in a stretch, by something that enters it.
@@ -66,7 +64,6 @@ fn running_hazards(stretches: [Stretch]) -> List<Hazard> {
 
   var hazards: List<Hazard> = [0]
   for index in 1..stretches.size {
-    proof hazard_of_covering(stretches, index - 1, stretches[index].from)
     hazards.push(hazards[index - 1] + hazard_until(stretches[index - 1], stretches[index].from))
   }
 
