@@ -107,7 +107,7 @@ test "a share that's too small for a float is 0, and is still listed" {
 
 // The error that README.md allows.
 fn is_as_close_as_promised(share: F64, expected: F64) -> Bool {
-  share.is_near(expected, 2e-12 * expected + 1e-310)
+  share.is_near(expected, max(2e-12 * expected, 1e-310))
     and (expected < 1e-20 or is_near(share, expected))
 }
 
