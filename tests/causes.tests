@@ -1,5 +1,5 @@
 import random
-import risks { Age, Cause, Causes, Curve, SignedRate, max_rate }
+import risks { Age, Cause, Causes, Curve, Rate, SignedAge, SignedRate, max_rate }
 import ./reference { Plan }
 import ./samples { Halves, Sketch, curve, drawn, halves, is_near, sketched_rate }
 
@@ -103,6 +103,27 @@ test "a rare cause keeps its share, to as many digits as a common one" {
 test "a share that's too small for a float is 0, and is still listed" {
   late = causes([("late", curve([(0, 0), (800, 1)])), ("common", Curve.constant(1))])
   expect shares_of(late) == [0.0, 1.0]
+}
+
+// A risk that's on for every other millionth of the time until age 1.
+fn every_other_millionth(first: Int, rate: Rate) -> Curve {
+  curve(
+    List.filled_by(1_000_000, at => (SignedAge.units(at), if at % 2 == first { rate } else { 0 }))
+  )
+}
+
+test "a steady cause's share keeps its digits beside a million breakpoints of others" {
+  set_time_limit(120s)
+
+  // The other two take turns, so together they're exactly as risky as the steady one.
+  rate: Rate = 0.000000000001
+  made = causes([
+    ("steady", Curve.constant(rate)),
+    ("even", every_other_millionth(0, rate)),
+    ("odd", every_other_millionth(1, rate)),
+  ])
+
+  expect is_as_close_as_promised(shares_of(made, 1)[0], 0.5)
 }
 
 // The error that README.md allows.
