@@ -105,24 +105,24 @@ test "a share that's too small for a float is 0, and is still listed" {
   expect shares_of(late) == [0.0, 1.0]
 }
 
-// A risk that's on for every other millionth of the time until age 1.
-fn every_other_millionth(first: Int, rate: Rate) -> Curve {
-  curve(
-    List.filled_by(1_000_000, at => (SignedAge.units(at), if at % 2 == first { rate } else { 0 }))
-  )
+// Two rivals that are at work by turns, so that together they have a steady rate. A million turns
+// begin from `start` on, a millionth apart, and the last goes on forever.
+fn taking_turns(rate: Rate, start: Age) -> List<Plan> {
+  var first: Plan = [(0, rate)], second: Plan = [(0, 0)]
+  for turn in 0..1_000_000 {
+    from = start + SignedAge.units(turn)
+    first.push((from, if turn % 2 == 0 { 0 } else { rate }))
+    second.push((from, if turn % 2 == 0 { rate } else { 0 }))
+  }
+
+  [first, second]
 }
 
 test "a steady cause's share keeps its digits beside a million breakpoints of others" {
   set_time_limit(120s)
 
-  // The other two take turns, so together they're exactly as risky as the steady one.
   rate: Rate = 0.000000000001
-  made = causes([
-    ("steady", Curve.constant(rate)),
-    ("even", every_other_millionth(0, rate)),
-    ("odd", every_other_millionth(1, rate)),
-  ])
-
+  made = planned_causes([[(0, rate)]] + taking_turns(rate, 0.000001))
   expect is_as_close_as_promised(shares_of(made, 1)[0], 0.5)
 }
 
@@ -151,6 +151,29 @@ test "shares are as close as README.md says, for rates and ages of every size" (
   for index, share in expected else [] {
     expect is_as_close_as_promised(shares_of(planned_causes(plans), before)[index], share)
   }
+}
+
+// Rounding errors build up when many small terms follow a large one, so the first turn is of every
+// size. Each case is slow, which is why the seeds are fixed.
+test "shares are as close as README.md says, however often two rivals take turns" {
+  set_time_limit(120s)
+
+  digits = each(0..=18)
+  start = SignedAge.units(10.pow(digits))
+  before = start + 1
+
+  // The rates are low enough for some lives to last through the turns.
+  var rng = random.new(u64(digits))
+  top_rate = SignedRate.units(samples.any_size(edit rng, 10.pow(min(18 - digits, 12))))
+  plans = List.filled_by(1 + rng.below(3), _ => samples.mixed_plan(edit rng, top_rate))
+
+  expected = reference.shares(plans + [[(0, top_rate)]], before) else panic("nothing ends")
+  found = shares_of(planned_causes(plans + taking_turns(top_rate, start)), before)
+  for index in 0..plans.size {
+    expect is_as_close_as_promised(found[index], expected[index])
+  }
+
+  expect is_as_close_as_promised(found[plans.size..].sum(), expected[plans.size])
 }
 
 test "every ending is blamed on a cause that was at work, whatever the sizes" (seed: u64) {

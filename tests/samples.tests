@@ -86,7 +86,7 @@ pub fn mixed_plan(edit rng: random.Rng, top_rate: Rate = max_rate) -> Plan {
 }
 
 // A number from 1 to `top`, which is as likely to have few digits as many.
-fn any_size(edit rng: random.Rng, top: Int) -> Int {
+pub fn any_size(edit rng: random.Rng, top: Int) -> Int {
   F64(top).pow(rng.float()).to_int_clamped(1, top)
 }
 
