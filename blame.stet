@@ -88,7 +88,7 @@ fn Spans.chance_of_ending_by(self, cause: Curve) -> F64 {
     count = @starts[first..].partition_point(start => is_before(start, end))
     if stretch.rate > 0 and count > 0 {
       prove covers(cause.stretches, index, @starts[first])
-      chance.add(F64(stretch.rate) * math.sum(@times[first..first + count]))
+      chance.add(F64(stretch.rate) * math.exact_sum(@times[first..first + count]))
     }
 
     first += count
