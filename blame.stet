@@ -36,8 +36,8 @@ pub fn Causes.shares(self, before: Age? = none) -> Map<Text, F64>? {
 }
 
 // Spans of age in which no cause changes its rate, with the mean time that a life is at risk in
-// each.
-type Spans { starts: List<Age>, times: List<F64> } where starts.size == times.size
+// each. One cause's stretch can hold any number of them, so the times are added up in advance.
+type Spans { starts: List<Age>, times: RangeSums } where starts.size == times.size
   claim every later in 0..@starts.size {
     every index in 0..later { @starts[index] <= @starts[later] }
   }
@@ -67,7 +67,7 @@ fn Causes.spans(self, before: Age?) -> Spans {
     )
   }
 
-  Spans { starts, times }
+  Spans { starts, times: RangeSums.of(times) }
 }
 
 // The chance that one cause is what ends a life: each of its rates, times the time spent at it.
@@ -88,7 +88,7 @@ fn Spans.chance_of_ending_by(self, cause: Curve) -> F64 {
     count = @starts[first..].partition_point(start => is_before(start, end))
     if stretch.rate > 0 and count > 0 {
       prove covers(cause.stretches, index, @starts[first])
-      chance.add(F64(stretch.rate) * math.exact_sum(@times[first..first + count]))
+      chance.add(F64(stretch.rate) * @times.sum(first, first + count))
     }
 
     first += count

@@ -10,6 +10,7 @@ part combining, shifting, lifetime, causes, blame, proofs/stretches, proofs/haza
 
 import math
 import ./decay { Hazard }
+import ./range_sums { RangeSums }
 
 // The signed types are for reading and converting, as in `Age.of(try SignedAge.read(text))`.
 pub type SignedAge = Decimal(6)
