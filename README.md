@@ -99,8 +99,8 @@ million breakpoints in all, go through every call in under two seconds.
 - There are no shares exactly when that total is zero at every age that's asked about. Otherwise
   every cause is listed, in the order given, and one whose rate is zero at all those ages never gets
   a share above 0. The other shares' sizes are only tested.
-- A refusal by `Curve.of`, `plus`, `sum`, `delayed` or `Causes.of` names a problem that the input
-  has. For `Curve.of`, the index is that of the first stretch that's out of order.
+- A refusal names a problem that the input has, though it may have others too. For `Curve.of`, the
+  index is that of the first stretch that's out of order.
 
 ## What's only tested
 
@@ -111,7 +111,7 @@ million breakpoints in all, go through every call in under two seconds.
 - That shares lie between 0 and 1, that they add up to 1, to within rounding, and that they don't
   depend on the order of the causes.
 - That a life or a share is never NaN, so that a cause which wasn't at work gets exactly 0.
-- Which of its two problems scaling without rounding reports, and the words of each problem.
+- The words of each problem.
 
 ## What's checked at run time
 

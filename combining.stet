@@ -91,6 +91,17 @@ pub fn Curve.scaled(self, factor: Factor, rounding: Round? = none) -> Curve fail
     fails :rate_too_large or (rounding is none and fails :inexact_rate)
   }
 
+  // A refusal names a problem that one of the rates has.
+  claim if fails :rate_too_large and rounding is none {
+    any stretch in @stretches { rounded(stretch.rate, factor, :down) > max_rate }
+  }
+
+  claim if fails :inexact_rate {
+    any stretch in @stretches {
+      rounded(stretch.rate, factor, :down) != rounded(stretch.rate, factor, :up)
+    }
+  }
+
   var products = List<Stretch>()
   for index, stretch in @stretches {
     invariant every done in 0..index { products[done].from == @stretches[done].from }
