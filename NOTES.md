@@ -8,6 +8,11 @@
 - **Where does age start on a conditioned curve?** At the age that was reached: its age 0 is "now".
 - **Does the later curve of a splice start afresh?** No, it's read at the same age as the earlier
   one. Delay it first to have it start afresh.
+- **Should there be a call for the chance of ending by an age?** The spec asks only for the chance
+  of lasting, so there's none. One minus that chance has few digits if an ending is very rare, which
+  a call of its own would keep.
+- **Do shares under 1e-297 matter?** They're taken not to, and can lose digits or be 0 a little
+  sooner than a float has to. Scaling the sums behind them would keep seven more powers of ten.
 
 ## Rules that must always hold
 1. The chance of lasting starts at 1 and never rises with age, not even by a rounding error.

@@ -54,7 +54,8 @@ None of them changes the curve that it's called on.
 
 Shares are of the endings that happen, so they add up to 1 even if some lives never end. The chance
 that one cause ends a life before an age is its share before that age, times
-`1.0 - causes.total.chance_of_lasting(age)`.
+`1.0 - causes.total.chance_of_lasting(age)`. That difference can be off by 5e-15, so it has few
+digits if an ending is very rare: a chance of 1e-12 comes out 0.2% low, and one of 1e-15 as 0.
 
 A call that's refused fails with a `Problem`, which prints the reason.
 
@@ -76,8 +77,8 @@ A call that's refused fails with a `Problem`, which prints the reason.
   1e-297, from where it has fewer digits and at last is 0.
 
 `rate_at` and `chance_of_lasting` are binary searches, and the other calls on a curve or two take
-linear time. `shares` adds up to one number for each cause and breakpoint. A thousand causes, with a
-million breakpoints in all, go through every call in under two seconds.
+linear time. `Curve.sum`, `Causes.of` and `shares` take n log n, for n stretches in all. With a
+million stretches, each call takes under a second, however they're shared among the causes.
 
 ## What's proved
 
@@ -107,11 +108,12 @@ million breakpoints in all, go through every call in under two seconds.
 - How close the chances, expected lives and shares are to their true values. The bounds above are
   tested against [the textbook formulas in big integers](tests/reference.tests), on drawn curves
   that mix rates and ages of every size. There are also known answers, a slow numerical integral,
-  and a life and three shares over a million breakpoints.
+  and lives and shares over a million breakpoints.
 - That shares lie between 0 and 1, that they add up to 1, to within rounding, and that they don't
   depend on the order of the causes.
 - That a life or a share is never NaN, so that a cause which wasn't at work gets exactly 0.
 - The words of each problem.
+- That no call's time grows much faster than its input, for one cause or half a million.
 
 ## What's checked at run time
 
