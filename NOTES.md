@@ -12,7 +12,7 @@
   of lasting, so there's none. One minus that chance has few digits if an ending is very rare, which
   a call of its own would keep.
 - **Do shares under 1e-297 matter?** They're taken not to, and can lose digits or be 0 a little
-  sooner than a float has to. Scaling the sums behind them would keep seven more powers of ten.
+  sooner than a float has to. Scaling the sums behind them would lower that to about 1e-307.
 
 ## Rules that must always hold
 1. The chance of lasting starts at 1 and never rises with age, not even by a rounding error.
