@@ -1,18 +1,7 @@
 # Notes
 
 ## Open questions about the spec
-- **What if a scaled rate has more places than a rate can hold?** The spec wants exact rates, so
-  scaling is refused, unless the caller names a way to round.
-- **What is a "share of endings" when some lives never end?** Shares are of the endings that do
-  happen, so they add up to 1. If nothing ever ends, there are no shares.
-- **Where does age start on a conditioned curve?** At the age that was reached: its age 0 is "now".
-- **Does the later curve of a splice start afresh?** No, it's read at the same age as the earlier
-  one. Delay it first to have it start afresh.
-- **Should there be a call for the chance of ending by an age?** The spec asks only for the chance
-  of lasting, so there's none. One minus that chance has few digits if an ending is very rare, which
-  a call of its own would keep.
-- **Do shares under 1e-297 matter?** They're taken not to, and can lose digits or be 0 a little
-  sooner than a float has to. Scaling the sums behind them would lower that to about 1e-307.
+None.
 
 ## Rules that must always hold
 1. The chance of lasting starts at 1 and never rises with age, not even by a rounding error.
@@ -22,6 +11,10 @@
 5. The expected life is unbounded exactly when the final rate is zero.
 6. Having lasted a while changes nothing about the rates that are still to come.
 7. Every ending is blamed on some cause, and never on one that wasn't at work.
+8. A tally counts every ending and every moment watched exactly once.
+9. A tally is the same however the records are ordered, grouped, pooled, or cut into consecutive
+   spells of watching.
+10. An estimated rate is zero exactly where that cause ended no life in the band.
 
 ## Other rules that a user would notice
 - The expected life is unbounded even if the chance of reaching the final, zero rate rounds to 0.
@@ -29,3 +22,15 @@
 - Scaling with rounding can take a tiny final rate to zero, which makes the life unbounded.
 - `shares` lists every cause, in the order given. A share that's too small for a float is 0.
 - Names of causes are compared byte for byte, and may be empty.
+- An ending on the edge between two bands belongs to the earlier one, even if watching began right
+  there. An ending at age 0 belongs to the first band.
+- A record that stops before it begins, or names a cause that isn't listed, is refused even if it
+  stands for no lives.
+- A tally's problems are reported in this order: names, bands, the first bad record (its ages before
+  its cause), a time that's too large, and a count that's too large.
+- Only what a tally shows has to fit: each band's time, and each cause's count in each band. Their
+  sums over bands or causes needn't, and nor need the number of lives.
+- A tally doesn't know whose records it holds, so pooling one with itself counts them all twice.
+- Estimating reports the first band in which no time was watched before any other problem. After
+  that it goes through the causes in the order named, and through each one's bands by age.
+- An estimate is refused if rounding would give a rate of zero to a cause that did end a life.
