@@ -6,7 +6,8 @@ pub module
 
 must only panic explicitly
 
-part combining, shifting, lifetime, causes, blame, proofs/stretches, proofs/hazards
+part combining, shifting, lifetime, causes, blame, records, tallying
+part proofs/stretches, proofs/hazards
 
 import math
 import ./decay { Hazard }
@@ -41,6 +42,11 @@ pub type Problem =
   | inexact_rate
   | age_too_large
   | repeated_cause(Text)
+  | bands_not_from_zero
+  | band_out_of_order(Int)       // The index of a band that begins no later than the one before it.
+  | stops_before_it_begins(Int)  // The index of the record, here and in the next case.
+  | unlisted_cause(Int)
+  | time_too_large
 
 pub Problem is Shown {
   fn text(self) -> Text {
@@ -51,6 +57,11 @@ pub Problem is Shown {
       :inexact_rate => "a scaled rate would need more than 12 places, so choose a way to round it"
       :age_too_large => "a breakpoint would be later than age {max_age}"
       :repeated_cause(name) => "two causes are named {name}"
+      :bands_not_from_zero => "the first band has to begin at age 0"
+      :band_out_of_order(index) => "the band at index {index} has to begin after the one before it"
+      :stops_before_it_begins(index) => "the record at index {index} stops before it begins"
+      :unlisted_cause(index) => "the record at index {index} names a cause that isn't listed"
+      :time_too_large => "the time watched in a band would be more than {max_age}"
     }
   }
 }
