@@ -5,6 +5,8 @@ part of risks
 // A number of lives.
 pub type Count = Int where it >= 0
 
+pub const max_count: Count = Int.max_value()
+
 // Some lives that were all watched from one age to another. `cause` is what ended them then, or
 // none if they were still going.
 pub data Record { began: Age = 0, stopped: Age, cause: Text? = none, lives: Count = 1 }

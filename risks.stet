@@ -47,6 +47,7 @@ pub type Problem =
   | stops_before_it_begins(Int)  // The index of the record, here and in the next case.
   | unlisted_cause(Int)
   | time_too_large
+  | count_too_large
 
 pub Problem is Shown {
   fn text(self) -> Text {
@@ -62,6 +63,7 @@ pub Problem is Shown {
       :stops_before_it_begins(index) => "the record at index {index} stops before it begins"
       :unlisted_cause(index) => "the record at index {index} names a cause that isn't listed"
       :time_too_large => "the time watched in a band would be more than {max_age}"
+      :count_too_large => "a cause would have more than {max_count} endings in a band"
     }
   }
 }

@@ -17,6 +17,11 @@ pub fn pump_records() -> List<Record> {
 
 pub fn pump_tally(records: [Record]) -> Tally { Tally.of(["wear", "surge"], [0, 2], records) }
 
+pub fn subscriber_tally() -> Tally {
+  records = [ended(0, 12, "left", 2), ended(0, 0, "left"), going(0, 20, 3)]
+  Tally.of(["left", "banned"], [0, 12], records)
+}
+
 pub fn wear_tally(starts: [Age], records: [Record]) -> Tally { Tally.of(["wear"], starts, records) }
 
 // A generated study. Every age is a whole number of halves, so records often meet a band's edge.
