@@ -48,6 +48,8 @@ pub type Problem =
   | unlisted_cause(Int)
   | time_too_large
   | count_too_large
+  | different_causes
+  | different_bands
 
 pub Problem is Shown {
   fn text(self) -> Text {
@@ -64,6 +66,8 @@ pub Problem is Shown {
       :unlisted_cause(index) => "the record at index {index} names a cause that isn't listed"
       :time_too_large => "the time watched in a band would be more than {max_age}"
       :count_too_large => "a cause would have more than {max_count} endings in a band"
+      :different_causes => "tallies only pool if they name the same causes, in the same order"
+      :different_bands => "tallies only pool if their bands begin at the same ages"
     }
   }
 }

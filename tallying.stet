@@ -39,6 +39,20 @@ pub fn Tally.of(names: [Text], starts: [Age], records: [Record]) -> Tally fails 
   Tally { names, starts, times, ended_by }
 }
 
+// The tally of both tallies' records together.
+pub fn Tally.pooled(self, other: Tally) -> Tally fails Problem {
+  if @names != other.names { fail :different_causes }
+  if @starts != other.starts { fail :different_bands }
+
+  times = List.filled_by(@times.size, band => plus_time(@times[band], 1, other.times[band]))
+  var ended_by = copy @ended_by
+  for name in @names {
+    for band, lives in other.ended_by[name].counts { ended_by[name].add(band, lives) }
+  }
+
+  Tally { names: @names, starts: @starts, times, ended_by }
+}
+
 // How many lives a cause ended in each band. It's none if no cause has that name.
 pub fn Tally.endings(self, name: Str) -> List<Count>? {
   endings = try @ended_by.get(name)
