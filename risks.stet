@@ -6,7 +6,7 @@ pub module
 
 must only panic explicitly
 
-part combining, shifting, lifetime, causes, blame, records, tallying
+part combining, shifting, lifetime, causes, blame, records, tallying, estimating
 part proofs/stretches, proofs/hazards
 
 import math
@@ -50,6 +50,10 @@ pub type Problem =
   | count_too_large
   | different_causes
   | different_bands
+  | unwatched_band(Age)  // The age at which the band begins, here and in the cases below.
+  | inexact_estimate(Text, Age)
+  | rounded_to_zero(Text, Age)
+  | estimate_too_large(Age)
 
 pub Problem is Shown {
   fn text(self) -> Text {
@@ -68,6 +72,17 @@ pub Problem is Shown {
       :count_too_large => "a cause would have more than {max_count} endings in a band"
       :different_causes => "tallies only pool if they name the same causes, in the same order"
       :different_bands => "tallies only pool if their bands begin at the same ages"
+      :unwatched_band(from) =>
+        "no time was watched in the band from age {from}, so add records or join it to a neighbor"
+      :inexact_estimate(name, from) =>
+        "the rate of {name} in the band from age {from} would need more than 12 places, "
+          + "so choose a way to round it"
+      :rounded_to_zero(name, from) =>
+        "{name} ended a life in the band from age {from}, but its rate there would round to zero, "
+          + "so round up or use a longer unit of time"
+      :estimate_too_large(from) =>
+        "the total rate in the band from age {from} would be more than {max_rate}, "
+          + "so widen the band or use a shorter unit of time"
     }
   }
 }
