@@ -2,6 +2,7 @@
 // is only here for its proofs, and the package's users can't import it.
 
 import ./risks { Age, Curve, same_rates_are_same_curve, total_rate }
+import ./risks { Count, Record, Tally, are_valid, endings_in, same_numbers_are_same_tally, time_in }
 
 // The order in which curves are added makes no difference, even to whether they're refused.
 
@@ -46,4 +47,84 @@ fn is_same(a: Curve?, b: Curve?) -> Bool {
   }
 
   a == b
+}
+
+// How records are ordered, grouped, cut or pooled makes no difference to their tally, even to
+// whether it's refused. The order is free, so the other laws are about the last records in a list.
+
+pub fn tally_ignores_order(
+  names: [Text],
+  starts: [Age],
+  records: [Record],
+  shuffled: [Record],
+) -> Bool {
+  proved require is_permutation(records, shuffled)
+  claim result
+
+  have_same_tally(names, starts, records, shuffled)
+}
+
+pub fn tally_ignores_grouping(
+  names: [Text],
+  starts: [Age],
+  others: [Record],
+  record: Record,
+  part: Count,
+) -> Bool {
+  proved require part <= record.lives
+  claim result
+
+  groups = [Record { ..record, lives: part }, Record { ..record, lives: record.lives - part }]
+  have_same_tally(names, starts, others + [record], others + groups)
+}
+
+pub fn tally_ignores_cuts(
+  names: [Text],
+  starts: [Age],
+  others: [Record],
+  record: Record,
+  age: Age,
+) -> Bool {
+  proved require record.began <= age <= record.stopped
+  claim result
+
+  spells = [Record { ..record, stopped: age, cause: none }, Record { ..record, began: age }]
+  have_same_tally(names, starts, others + [record], others + spells)
+}
+
+pub fn pooling_is_tallying_together(
+  names: [Text],
+  starts: [Age],
+  ours: [Record],
+  theirs: [Record],
+) -> Bool {
+  claim result
+
+  together = tally_of(names, starts, ours + theirs)
+  a = tally_of(names, starts, ours) else return together is none
+  b = tally_of(names, starts, theirs) else return together is none
+  pooled = a.pooled(b) catch _ { return together is none }
+  whole = together else return false
+  proof same_numbers_are_same_tally(pooled, whole)
+  pooled == whole
+}
+
+fn tally_of(names: [Text], starts: [Age], records: [Record]) -> Tally? {
+  Tally.of(names, starts, records) catch _ { return none }
+}
+
+fn have_same_tally(names: [Text], starts: [Age], a: [Record], b: [Record]) -> Bool {
+  proved require are_valid(names, a) == are_valid(names, b)
+  proved require every band in 0..starts.size {
+    time_in(starts, band, a) == time_in(starts, band, b) and every name in names {
+      endings_in(starts, band, name, a) == endings_in(starts, band, name, b)
+    }
+  }
+
+  claim result
+
+  first = tally_of(names, starts, a) else return tally_of(names, starts, b) is none
+  second = tally_of(names, starts, b) else return false
+  proof same_numbers_are_same_tally(first, second)
+  first == second
 }

@@ -7,7 +7,7 @@ pub module
 must only panic explicitly
 
 part combining, shifting, lifetime, causes, blame, records, tallying, estimating
-part proofs/stretches, proofs/hazards, proofs/times, proofs/estimates
+part proofs/stretches, proofs/hazards, proofs/times, proofs/estimates, proofs/tallies
 
 import math
 import ./decay { Hazard }
