@@ -48,7 +48,6 @@ pub fn Tally.estimated(self, rounding: Round? = none) -> Causes fails Problem {
       every band, time in @times { is_acceptable(@count(done, band), time, rounding) }
     }
 
-    proof total_grows(self, index, rounding)
     list.push(Cause { name, curve: @estimated_curve(name, rounding, edit totals) })
   }
 

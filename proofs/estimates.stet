@@ -31,7 +31,6 @@ proof fn turns_give_every_rate(
 
   claim is_in_order(stretches) and tally.has_rates(name, stretches, rounding)
 
-  prove is_in_order(stretches)
   prove every age: Age {
     rate_in(stretches, age).units == tally.quotient_in(band_at(tally.starts, age), name, rounding)
   } by {
@@ -40,16 +39,6 @@ proof fn turns_give_every_rate(
     prove covers(stretches, index, age)
     prove bands[index] == band
       or (tally.count(name, band) == 0 and tally.count(name, bands[index]) == 0)
-  }
-}
-
-proof fn total_grows(tally: Tally, index: Int, rounding: Round?) {
-  require 0 <= index < tally.names.size
-  claim every band in 0..tally.starts.size {
-    tally.total_in(band, tally.names[..index], rounding)
-        + tally.quotient_in(band, tally.names[index], rounding)
-      == tally.total_in(band, tally.names[..index + 1], rounding)
-      <= tally.total_in(band, tally.names, rounding)
   }
 }
 

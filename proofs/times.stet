@@ -75,6 +75,7 @@ proof fn one_more_record(starts: [Age], records: [Record], index: Int, first: In
   claim part_time(starts, first, records[..index + 1]) <= time_in(starts, first, records)
   claim part_time(starts, last, records[..index + 1]) <= time_in(starts, last, records)
 
+  // So if either band's running time is too large, its final time is too.
   parts_are_within_time(starts, first, records, index + 1)
   parts_are_within_time(starts, last, records, index + 1)
 }
