@@ -22,8 +22,7 @@ None.
 - Scaling with rounding can take a tiny final rate to zero, which makes the life unbounded.
 - `shares` lists every cause, in the order given. A share that's too small for a float is 0.
 - Names of causes are compared byte for byte, and may be empty.
-- An ending on the edge between two bands belongs to the earlier one, even if watching began right
-  there. An ending at age 0 belongs to the first band.
+- An ending on the edge between two bands belongs to the earlier one even if watching began there.
 - A record that stops before it begins, or names a cause that isn't listed, is refused even if it
   stands for no lives.
 - A tally's problems are reported in this order: names, bands, the first bad record (its ages before
@@ -31,6 +30,5 @@ None.
 - Only what a tally shows has to fit: each band's time, and each cause's count in each band. Their
   sums over bands or causes needn't, and nor need the number of lives.
 - A tally doesn't know whose records it holds, so pooling one with itself counts them all twice.
-- Estimating reports the first band in which no time was watched before any other problem. After
-  that it goes through the causes in the order named, and through each one's bands by age.
-- An estimate is refused if rounding would give a rate of zero to a cause that did end a life.
+- If every band was watched, estimating reports the first problem that it meets, going through the
+  causes in the order named, and through each one's bands by age.

@@ -2,7 +2,8 @@
 
 A Stet package for lifetimes whose failure rates change with age. Give each cause a rate for each
 stretch of age. The package adds, scales, delays and splices those curves exactly, and gives the
-chance of lasting, the expected remaining life and each cause's share of the endings.
+chance of lasting, the expected remaining life and each cause's share of the endings. If you have
+records of real lives and no rates, it can [estimate them](#from-records-to-shares).
 
 Add it to a program with `stet add PATH/TO/THIS/FOLDER local/risks`, and then:
 
@@ -33,9 +34,49 @@ fn main() {
 
 [demo/main.stet](demo/main.stet) is a longer example, which asks whether an overhaul pays.
 
+## From records to shares
+
+A record says from what age to what age a life was watched, and what ended it, if anything did. A
+tally adds records up by band of age, and counts each life for just the time that it was watched.
+A cause's estimated rate in a band is its endings there, divided by the time watched there.
+
+```stet
+import local/risks { Record, Tally }
+
+fn main() {
+  // The bands are up to age 2, and from then on.
+  tally = Tally.of(["wear", "surge"], [0, 2], [
+    Record { stopped: 1, cause: "surge" },
+    Record { stopped: 4, cause: "wear", lives: 2 },  // This stands for two pumps.
+    Record { stopped: 6 },                           // This one is still going,
+    Record { began: 1, stopped: 4 },                 // and so is this, first seen at age 1.
+  ])
+
+  Console.print("{tally.times}")                    // [8.000000, 10.000000]
+  Console.print("{tally.endings("wear") else []}")  // [0, 2]
+
+  // Real records seldom divide exactly, so name a way to round.
+  pump = tally.estimated(:half_even)
+  Console.print(pump.total.chance_of_lasting(5).to_fixed(4))  // 0.4274
+
+  shares = pump.shares() else return
+  for name, share in shares {
+    Console.print("{name} {share.to_fixed(4)}")  // wear 0.7788, and then surge 0.2212
+  }
+}
+```
+
+**If the last band has no endings, the expected life is unbounded.** That band goes on forever, and
+its rates are estimated as zero, however little of it was watched. It usually means that too few old
+lives were seen, and not that they last forever. You can:
+- Tally again with the last band beginning earlier, so that it has some endings.
+- Assume a rate for old age, as in `pump.total.spliced(age, Curve.constant(rate))`. For shares,
+  splice each cause's curve, and pass them to `Causes.of`.
+- Ask only about ages that were watched, with `chance_of_lasting(age)` and `shares(before: age)`.
+
 ## Calls
 
-None of them changes the curve that it's called on.
+None of them changes the curve or the tally that it's called on.
 
 | Call | What it gives |
 |-|-|
@@ -51,13 +92,28 @@ None of them changes the curve that it's called on.
 | `a.expected_life()`, `a.expected_remaining_life(age)` | `:finite(time)`, or `:unbounded` if the final rate is zero |
 | `Causes.of(list)` | Competing causes, with different names. It has `list`, `total` and `given_lasted(age)` |
 | `causes.shares()`, `causes.shares(before: age)` | Each cause's share of the endings, ever or before that age. It's none if nothing can end |
+| `Tally.of(names, starts, records)` | A tally. The names have to differ, and the bands have to begin at age 0 and be in order. The records can be in any order |
+| `tally.names`, `tally.starts`, `tally.times`, `tally.endings(name)` | What it shows. The last three have an item for each band, and `endings` is none for a name that isn't listed. Tallies are `==` if they show the same |
+| `tally.pooled(other)` | The tally of both their records. They need the same names in the same order, and the same bands |
+| `tally.estimated()`, `tally.estimated(:half_even)` | `Causes`, in the order named. A rate that needs rounding is refused, unless you say how |
 
 Shares are of the endings that happen, so they add up to 1 even if some lives never end. The chance
 that one cause ends a life before an age is its share before that age, times
 `1.0 - causes.total.chance_of_lasting(age)`. That difference can be off by 5e-15, so it has few
 digits if an ending is very rare: a chance of 1e-12 comes out 0.2% low, and one of 1e-15 as 0.
 
-A call that's refused fails with a `Problem`, which prints the reason.
+An ending on the edge between two bands belongs to the earlier one, and one at age 0 to the first.
+
+A call that's refused fails with a `Problem`, which prints the reason. A tally is refused for the
+first record that stops before it begins or names a cause that isn't listed, and for a band's time
+or count that doesn't fit. A refused estimate gives the age at which the band at fault begins:
+
+| Problem | What to do |
+|-|-|
+| `:unwatched_band(age)`, which comes before any other | Add or pool records that cover the band, or join it to a neighbor |
+| `:inexact_estimate(name, age)` | Name a way to round |
+| `:rounded_to_zero(name, age)`, though that cause ended a life there | Round `:up`, or use a longer unit of time |
+| `:estimate_too_large(age)`, of one rate or of the total | Widen the band, or use a shorter unit of time |
 
 ## Numbers
 
@@ -65,6 +121,7 @@ A call that's refused fails with a `Problem`, which prints the reason.
 |-|-|-|
 | `Age`, in any one unit of time | 6 | 9.2 trillion (`max_age`) |
 | `Rate`, per that unit, and `Factor` | 12 | 9.2 million (`max_rate`) |
+| `Count`, of lives | 0 | 9.2 quintillion (`max_count`) |
 
 - **A rate isn't a chance.** If 30% of subscribers leave each month, the rate is -ln(1 - 0.3), or
   0.3567.
@@ -79,6 +136,10 @@ A call that's refused fails with a `Problem`, which prints the reason.
 `rate_at` and `chance_of_lasting` are binary searches, and the other calls on a curve or two take
 linear time. `Curve.sum`, `Causes.of` and `shares` take n log n, for n stretches in all. With a
 million stretches, each call takes under a second, however they're shared among the causes.
+
+`Tally.of` makes a few binary searches of the bands for each record, and no call's time grows as
+records times bands, or as causes times bands. With a million records in ten thousand bands, each
+call takes under a second.
 
 ## What's proved
 
@@ -100,8 +161,20 @@ million stretches, each call takes under a second, however they're shared among 
 - There are no shares exactly when that total is zero at every age that's asked about. Otherwise
   every cause is listed, in the order given, and one whose rate is zero at all those ages never gets
   a share above 0. The other shares' sizes are only tested.
-- A refusal names a problem that the input has, though it may have others too. For `Curve.of`, the
-  index is that of the first stretch that's out of order.
+- A tally shows exactly the time watched and each cause's endings in each band. Over all the bands,
+  those add up to the records' own, so every moment and every ending is counted once.
+- A tally is refused exactly when its names, its bands or a record are wrong, or a band's time or
+  count doesn't fit. Pooling is refused exactly when names or bands differ, or a total doesn't fit.
+- Reordering the records, splitting one's lives into two groups, or cutting one into two spells
+  gives an equal tally. Pooling two tallies gives the tally of all their records. If one way is
+  refused, so is the other.
+- At every age, a cause's estimated rate is that band's endings over its time, exactly or rounded
+  once in the way that you name. It's zero exactly where the cause ended no life in the band. Every
+  cause is listed, in the order named.
+- Estimating is refused exactly when one of the four problems above applies. If a band wasn't
+  watched, the first such band is what's reported.
+- A refusal names a problem that the input has, though it may have others too. An index is that of
+  the first stretch or band that's out of order, or of the first bad record.
 
 ## What's only tested
 
@@ -112,9 +185,12 @@ million stretches, each call takes under a second, however they're shared among 
 - That shares lie between 0 and 1, that they add up to 1, to within rounding, and that they don't
   depend on the order of the causes.
 - That a life or a share is never NaN, so that a cause which wasn't at work gets exactly 0.
+- Which problem an estimate reports, if every band was watched and it has several.
 - The words of each problem.
-- That no call's time grows much faster than its input, for one cause or half a million.
+- That no call's time grows much faster than its input, for one cause or half a million, and for
+  one band or a million.
 
 ## What's checked at run time
 
-A negative number that's passed as an `Age`, a `Rate` or a `Factor` panics at the call.
+A negative number that's passed as an `Age`, a `Rate`, a `Factor` or a `Count` panics at the call,
+or as the record is built. `Count.of(n)` gives none for one.

@@ -28,6 +28,16 @@ test "a cause that ended no life is listed, and a last band with no endings neve
   expect subscriber.shares() == Map.of_pairs([("left", 1.0), ("banned", 0.0)])
 }
 
+test "README.md's ways of dealing with a last band that has no endings work" {
+  records: List<Record> = [ended(0, 10, "wear", 2), going(0, 20, 4)]
+  pump = wear_tally([0, 15], records).estimated()
+  expect pump.total.expected_life() == :unbounded
+
+  expect wear_tally([0, 5], records).estimated(:half_even).total.expected_life() is :finite(_)
+  expect pump.total.spliced(15, Curve.constant(0.1)).expected_life() is :finite(_)
+  expect pump.shares(before: 20) == Map.of_pairs([("wear", 1.0)])
+}
+
 test "every band has to be watched, and bands with the same rate are joined in the curve" {
   starts: List<Age> = [0, 2, 4]
   var records: List<Record> = [ended(2, 4, "wear")]
