@@ -1,7 +1,10 @@
 # Notes
 
 ## Open questions about the spec
-None.
+- **What if an age or a time watched doesn't divide evenly in a new unit,** as 1 month doesn't in
+  years? The ticket only lets rates be rounded, so it's refused, even if a way to round is named.
+  Rounding it would break rules 4, 8 and 9: it could drop a stretch, a band or time that was
+  watched. Converting the other way, from years to months, never has this problem.
 
 ## Rules that must always hold
 1. The chance of lasting starts at 1 and never rises with age, not even by a rounding error.
@@ -15,6 +18,10 @@ None.
 9. A tally is the same however the records are ordered, grouped, pooled, or cut into consecutive
    spells of watching.
 10. An estimated rate is zero exactly where that cause ended no life in the band.
+11. In a change of unit, only the ratio of the two numbers matters, and two equal numbers change
+    nothing.
+12. Changing the unit never changes whether the expected life is unbounded.
+13. The total of converted causes is the sum of their converted rates.
 
 ## Other rules that a user would notice
 - The expected life is unbounded even if the chance of reaching the final, zero rate rounds to 0.
@@ -32,3 +39,9 @@ None.
 - A tally doesn't know whose records it holds, so pooling one with itself counts them all twice.
 - If every band was watched, estimating reports the first problem that it meets, going through the
   causes in the order named, and through each one's bands by age.
+- A change of unit refuses a negative number just as it does zero, even if there are no causes.
+- Every breakpoint has to convert, even one between two rates that then round to the same.
+- A change of unit reports the first problem that it meets. It checks the two numbers, then each
+  cause in order, stretch by stretch and the age before the rate, and last the total. In a tally, it
+  checks all the bands' starts before any time. A number that's too large even when rounded down is
+  reported as too large, and not as inexact.
