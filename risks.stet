@@ -6,7 +6,7 @@ pub module
 
 must only panic explicitly
 
-part combining, shifting, lifetime, causes, blame, records, tallying, estimating
+part combining, shifting, lifetime, causes, blame, records, tallying, estimating, converting
 part proofs/stretches, proofs/hazards, proofs/times, proofs/estimates, proofs/tallies
 
 import math
@@ -54,6 +54,12 @@ pub type Problem =
   | inexact_estimate(Text, Age)
   | rounded_to_zero(Text, Age)
   | estimate_too_large(Age)
+  | units_not_positive
+  | inexact_age(Age)  // Where the stretch or band begins, in the old unit, here and below.
+  | converted_age_too_large(Age)
+  | inexact_converted_rate(Age)
+  | converted_to_zero(Age)
+  | converted_rate_too_large(Age)
 
 pub Problem is Shown {
   fn text(self) -> Text {
@@ -83,6 +89,17 @@ pub Problem is Shown {
       :estimate_too_large(from) =>
         "the total rate in the band from age {from} would be more than {max_rate}, "
           + "so widen the band or use a shorter unit of time"
+      :units_not_positive => "the numbers of old and new units both have to be at least 1"
+      :inexact_age(age) => "age {age} would need more than 6 places, and ages are never rounded, "
+        + "so use a unit of time that divides the old one evenly"
+      :converted_age_too_large(age) =>
+        "age {age} would be more than {max_age}, so use a longer unit of time"
+      :inexact_converted_rate(from) =>
+        "the rate from age {from} would need more than 12 places, so choose a way to round it"
+      :converted_to_zero(from) =>
+        "the rate from age {from} would round to zero, so round up or use a longer unit of time"
+      :converted_rate_too_large(from) =>
+        "the rate from age {from} would be more than {max_rate}, so use a shorter unit of time"
     }
   }
 }

@@ -1,0 +1,46 @@
+// Changes the unit of time. In each call, `old_units` of the old unit make `new_units` of the new
+// one, so months to years is 12 and 1.
+
+part of risks
+
+// The same risk in another unit. If a rate needs more places than it has, that's refused, unless
+// you say how to round it. An age is never rounded.
+pub fn Curve.converted(self, old_units: Int, new_units: Int, rounding: Round? = none) -> Curve
+    fails Problem {
+  change = UnitChange.of(old_units, new_units)
+  var stretches = List<Stretch>()
+  for stretch in @stretches {
+    stretches.push(Stretch { from: change.age(stretch.from), rate: change.rate(stretch, rounding) })
+  }
+
+  joined(stretches)
+}
+
+type Units = Int where it >= 1
+type UnitChange { old_units: Units, new_units: Units }
+
+fn UnitChange.of(old_units: Int, new_units: Int) -> UnitChange fails Problem {
+  if old_units < 1 or new_units < 1 { fail :units_not_positive }
+  UnitChange { old_units, new_units }
+}
+
+// Rounding an age would move a breakpoint or a band's edge, perhaps onto the next one.
+fn UnitChange.age(self, age: Age) -> Age fails Problem {
+  product = i128(age.units) * @new_units
+  units = Int.of(product / @old_units) else fail :converted_age_too_large(age)
+  if product % @old_units != 0 { fail :inexact_age(age) }
+  SignedAge.units(units)
+}
+
+fn UnitChange.rate(self, stretch: Stretch, rounding: Round?) -> Rate fails Problem {
+  from = stretch.from
+  product = i128(stretch.rate.units) * @old_units
+  rounded_units = product.div_round(@new_units, rounding else :down) else never
+  units = Int.of(rounded_units) else fail :converted_rate_too_large(from)
+  if rounding is none and product % @new_units != 0 { fail :inexact_converted_rate(from) }
+
+  // A rate of zero would take a risk away, and could make the expected life unbounded.
+  if units == 0 and stretch.rate > 0 { fail :converted_to_zero(from) }
+
+  SignedRate.units(units)
+}

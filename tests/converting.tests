@@ -1,0 +1,117 @@
+import risks { Curve, Problem, SignedRate, max_age, max_count, max_rate }
+import ./samples { curve }
+
+fn life_of(risk: Curve) -> Text {
+  match risk.expected_life() {
+    :finite(time) => time.to_fixed(4)
+    :unbounded => "unbounded"
+  }
+}
+
+test "a curve in months says the same in years" {
+  months = curve([(0, 0.05), (6, 0.02), (24, 0.01)])
+  years = months.converted(12, 1)
+  expect years == curve([(0, 0.6), (0.5, 0.24), (2, 0.12)])
+  expect months.chance_of_lasting(36).to_fixed(4) == "0.4584"
+  expect years.chance_of_lasting(3).to_fixed(4) == "0.4584"
+  expect life_of(months) == "68.0671" and life_of(years) == "5.6723"
+
+  expect months.converted(24, 2) == years
+  expect years.converted(1, 12) == months
+  expect months.converted(7, 7) == months and years.converted(7, 7) == years
+}
+
+test "neither unit has to be a whole number of the other" {
+  expect curve([(0, 0.001), (730.5, 0.002)]).converted(1461, 4)
+    == curve([(0, 0.36525), (2, 0.7305)])
+}
+
+const bad_units: List<(Int, Int)> = [(0, 1), (1, 0), (0, 0), (-12, 1), (12, -1), (-1, -1)]
+
+test "both numbers have to be above zero" {
+  (old_units, new_units) = each(bad_units)
+  days = curve([(0, 0.001), (730.5, 0.002)])
+  expect days.converted(old_units, new_units) fails :units_not_positive
+}
+
+test "a converted rate is rounded only on request" {
+  years = curve([(0, 0.1), (5, 0.3)])
+  expect years.converted(1, 12) fails :inexact_converted_rate(0)
+  expect years.converted(1, 12, :half_even) == curve([(0, 0.008333333333), (60, 0.025)])
+  expect years.converted(1, 12, :up) == curve([(0, 0.008333333334), (60, 0.025)])
+}
+
+// Converts so many 10^-12ths by 3 to 4, and counts the 10^-12ths that come out.
+fn three_quarters(rounding: Round) -> List<Int> {
+  [2, 3, 4, 5, 6].map(units => {
+    Curve.constant(SignedRate.units(units)).converted(3, 4, rounding).final_rate().units
+  })
+}
+
+// The exact results are 1.5, 2.25, 3, 3.75 and 4.5.
+test three_quarters {
+  :down      => [1, 2, 3, 3, 4]
+  :floor     => [1, 2, 3, 3, 4]
+  :half_down => [1, 2, 3, 4, 4]
+  :half_even => [2, 2, 3, 4, 4]
+  :half_up   => [2, 2, 3, 4, 5]
+  :up        => [2, 3, 3, 4, 5]
+  :ceiling   => [2, 3, 3, 4, 5]
+}
+
+test "no rate above zero is converted to zero" {
+  tiny = Curve.constant(0.000000000001)
+  expect tiny.converted(1, 12, each(:down, :half_even)) fails :converted_to_zero(0)
+  expect tiny.converted(1, 12, :up) == tiny
+
+  lull = curve([(0, 0.12), (1, 0.000000000001), (2, 0)])
+  expect lull.converted(1, 12, :down) fails :converted_to_zero(1)
+  expect lull.converted(1, 12, :up) == curve([(0, 0.01), (12, 0.000000000001), (24, 0)])
+  expect life_of(lull.converted(1, 12, :up)) == "unbounded"
+}
+
+test "an age is never rounded, even if a way to round is named" {
+  months = curve([(0, 0.05), (1, 0.02)])
+  expect months.converted(12, 1) fails :inexact_age(1)
+  expect months.converted(12, 1, each(Round.all)) fails :inexact_age(1)
+}
+
+test "rates that round to the same are joined, though their breakpoint has to convert" {
+  expect curve([(0, 0.12), (1, 0.120000000001)]).converted(1, 12, :down) == Curve.constant(0.01)
+
+  late = curve([(0, 0.12), (1e12, 0.120000000001)])
+  expect late.converted(1, 12, :down) fails :converted_age_too_large(1e12)
+}
+
+test "a converted rate or age that's too large is refused" {
+  expect Curve.constant(400_000).converted(12, 1) == Curve.constant(4_800_000)
+  expect Curve.constant(1_000_000).converted(12, 1) fails :converted_rate_too_large(0)
+  expect curve([(0, 0.12), (1e12, 0.24)]).converted(1, 12) fails :converted_age_too_large(1e12)
+}
+
+test "only the result has to fit, and not a product on the way to it" {
+  largest = curve([(0, 0), (max_age, max_rate)])
+  expect largest.converted(max_count, max_count) == largest
+
+  // The exact rate is half of 10^-12 over the largest.
+  near = Curve.constant(6148914.691236517205)
+  expect near.converted(3, 2, :half_down) == Curve.constant(max_rate)
+  expect near.converted(3, 2, :half_up) fails :converted_rate_too_large(0)
+}
+
+test "a refusal to convert a curve says what to do" {
+  expect "{Problem.units_not_positive}"
+    == "the numbers of old and new units both have to be at least 1"
+  expect "{Problem.inexact_age(1)}"
+    == "age 1.000000 would need more than 6 places, and ages are never rounded, "
+      + "so use a unit of time that divides the old one evenly"
+  expect "{Problem.converted_age_too_large(5)}"
+    == "age 5.000000 would be more than 9223372036854.775807, so use a longer unit of time"
+  expect "{Problem.inexact_converted_rate(5)}"
+    == "the rate from age 5.000000 would need more than 12 places, so choose a way to round it"
+  expect "{Problem.converted_to_zero(5)}"
+    == "the rate from age 5.000000 would round to zero, so round up or use a longer unit of time"
+  expect "{Problem.converted_rate_too_large(5)}"
+    == "the rate from age 5.000000 would be more than 9223372.036854775807, "
+      + "so use a shorter unit of time"
+}
