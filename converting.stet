@@ -7,13 +7,20 @@ part of risks
 // you say how to round it. An age is never rounded.
 pub fn Curve.converted(self, old_units: Int, new_units: Int, rounding: Round? = none) -> Curve
     fails Problem {
+  UnitChange.of(old_units, new_units).curve(self, none, rounding)
+}
+
+// Converts each cause by itself, and adds them up afresh. With rounding, that total can differ from
+// `total.converted(…)`.
+pub fn Causes.converted(self, old_units: Int, new_units: Int, rounding: Round? = none) -> Causes
+    fails Problem {
   change = UnitChange.of(old_units, new_units)
-  var stretches = List<Stretch>()
-  for stretch in @stretches {
-    stretches.push(Stretch { from: change.age(stretch.from), rate: change.rate(stretch, rounding) })
+  var list = List<Cause>()
+  for cause in @list {
+    list.push(Cause { name: cause.name, curve: change.curve(cause.curve, cause.name, rounding) })
   }
 
-  joined(stretches)
+  Causes.of(list) catch :rate_too_large { fail :converted_total_too_large }
 }
 
 type Units = Int where it >= 1
@@ -24,6 +31,16 @@ fn UnitChange.of(old_units: Int, new_units: Int) -> UnitChange fails Problem {
   UnitChange { old_units, new_units }
 }
 
+// `name` is the cause that a refusal reports.
+fn UnitChange.curve(self, curve: Curve, name: Str?, rounding: Round?) -> Curve fails Problem {
+  var stretches = List<Stretch>()
+  for stretch in curve.stretches {
+    stretches.push(Stretch { from: @age(stretch.from), rate: @rate(stretch, name, rounding) })
+  }
+
+  joined(stretches)
+}
+
 // Rounding an age would move a breakpoint or a band's edge, perhaps onto the next one.
 fn UnitChange.age(self, age: Age) -> Age fails Problem {
   product = i128(age.units) * @new_units
@@ -32,15 +49,15 @@ fn UnitChange.age(self, age: Age) -> Age fails Problem {
   SignedAge.units(units)
 }
 
-fn UnitChange.rate(self, stretch: Stretch, rounding: Round?) -> Rate fails Problem {
+fn UnitChange.rate(self, stretch: Stretch, name: Str?, rounding: Round?) -> Rate fails Problem {
   from = stretch.from
   product = i128(stretch.rate.units) * @old_units
   rounded_units = product.div_round(@new_units, rounding else :down) else never
-  units = Int.of(rounded_units) else fail :converted_rate_too_large(from)
-  if rounding is none and product % @new_units != 0 { fail :inexact_converted_rate(from) }
+  units = Int.of(rounded_units) else fail :converted_rate_too_large(name, from)
+  if rounding is none and product % @new_units != 0 { fail :inexact_converted_rate(name, from) }
 
   // A rate of zero would take a risk away, and could make the expected life unbounded.
-  if units == 0 and stretch.rate > 0 { fail :converted_to_zero(from) }
+  if units == 0 and stretch.rate > 0 { fail :converted_to_zero(name, from) }
 
   SignedRate.units(units)
 }

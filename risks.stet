@@ -57,9 +57,10 @@ pub type Problem =
   | units_not_positive
   | inexact_age(Age)  // Where the stretch or band begins, in the old unit, here and below.
   | converted_age_too_large(Age)
-  | inexact_converted_rate(Age)
-  | converted_to_zero(Age)
-  | converted_rate_too_large(Age)
+  | inexact_converted_rate(Text?, Age)  // The cause's name is none for a curve by itself.
+  | converted_to_zero(Text?, Age)
+  | converted_rate_too_large(Text?, Age)
+  | converted_total_too_large
 
 pub Problem is Shown {
   fn text(self) -> Text {
@@ -94,14 +95,21 @@ pub Problem is Shown {
         + "so use a unit of time that divides the old one evenly"
       :converted_age_too_large(age) =>
         "age {age} would be more than {max_age}, so use a longer unit of time"
-      :inexact_converted_rate(from) =>
-        "the rate from age {from} would need more than 12 places, so choose a way to round it"
-      :converted_to_zero(from) =>
-        "the rate from age {from} would round to zero, so round up or use a longer unit of time"
-      :converted_rate_too_large(from) =>
-        "the rate from age {from} would be more than {max_rate}, so use a shorter unit of time"
+      :inexact_converted_rate(name, from) =>
+        "{which_rate(name, from)} would need more than 12 places, so choose a way to round it"
+      :converted_to_zero(name, from) =>
+        "{which_rate(name, from)} would round to zero, so round up or use a longer unit of time"
+      :converted_rate_too_large(name, from) =>
+        "{which_rate(name, from)} would be more than {max_rate}, so use a shorter unit of time"
+      :converted_total_too_large =>
+        "the causes' total rate would be more than {max_rate}, so use a shorter unit of time"
     }
   }
+}
+
+fn which_rate(cause: Text?, from: Age) -> Text {
+  name = cause else return "the rate from age {from}"
+  "the rate of {name} from age {from}"
 }
 
 // A rate for every age. Neighboring stretches never have the same rate, so there's just one way to

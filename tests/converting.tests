@@ -1,4 +1,4 @@
-import risks { Curve, Problem, SignedRate, max_age, max_count, max_rate }
+import risks { Cause, Causes, Curve, Problem, Rate, SignedRate, max_age, max_count, max_rate }
 import ./samples { curve }
 
 fn life_of(risk: Curve) -> Text {
@@ -36,7 +36,7 @@ test "both numbers have to be above zero" {
 
 test "a converted rate is rounded only on request" {
   years = curve([(0, 0.1), (5, 0.3)])
-  expect years.converted(1, 12) fails :inexact_converted_rate(0)
+  expect years.converted(1, 12) fails :inexact_converted_rate(none, 0)
   expect years.converted(1, 12, :half_even) == curve([(0, 0.008333333333), (60, 0.025)])
   expect years.converted(1, 12, :up) == curve([(0, 0.008333333334), (60, 0.025)])
 }
@@ -61,11 +61,11 @@ test three_quarters {
 
 test "no rate above zero is converted to zero" {
   tiny = Curve.constant(0.000000000001)
-  expect tiny.converted(1, 12, each(:down, :half_even)) fails :converted_to_zero(0)
+  expect tiny.converted(1, 12, each(:down, :half_even)) fails :converted_to_zero(none, 0)
   expect tiny.converted(1, 12, :up) == tiny
 
   lull = curve([(0, 0.12), (1, 0.000000000001), (2, 0)])
-  expect lull.converted(1, 12, :down) fails :converted_to_zero(1)
+  expect lull.converted(1, 12, :down) fails :converted_to_zero(none, 1)
   expect lull.converted(1, 12, :up) == curve([(0, 0.01), (12, 0.000000000001), (24, 0)])
   expect life_of(lull.converted(1, 12, :up)) == "unbounded"
 }
@@ -85,7 +85,7 @@ test "rates that round to the same are joined, though their breakpoint has to co
 
 test "a converted rate or age that's too large is refused" {
   expect Curve.constant(400_000).converted(12, 1) == Curve.constant(4_800_000)
-  expect Curve.constant(1_000_000).converted(12, 1) fails :converted_rate_too_large(0)
+  expect Curve.constant(1_000_000).converted(12, 1) fails :converted_rate_too_large(none, 0)
   expect curve([(0, 0.12), (1e12, 0.24)]).converted(1, 12) fails :converted_age_too_large(1e12)
 }
 
@@ -96,7 +96,7 @@ test "only the result has to fit, and not a product on the way to it" {
   // The exact rate is half of 10^-12 over the largest.
   near = Curve.constant(6148914.691236517205)
   expect near.converted(3, 2, :half_down) == Curve.constant(max_rate)
-  expect near.converted(3, 2, :half_up) fails :converted_rate_too_large(0)
+  expect near.converted(3, 2, :half_up) fails :converted_rate_too_large(none, 0)
 }
 
 test "a refusal to convert a curve says what to do" {
@@ -107,11 +107,69 @@ test "a refusal to convert a curve says what to do" {
       + "so use a unit of time that divides the old one evenly"
   expect "{Problem.converted_age_too_large(5)}"
     == "age 5.000000 would be more than 9223372036854.775807, so use a longer unit of time"
-  expect "{Problem.inexact_converted_rate(5)}"
+  expect "{Problem.inexact_converted_rate(none, 5)}"
     == "the rate from age 5.000000 would need more than 12 places, so choose a way to round it"
-  expect "{Problem.converted_to_zero(5)}"
+  expect "{Problem.converted_to_zero(none, 5)}"
     == "the rate from age 5.000000 would round to zero, so round up or use a longer unit of time"
-  expect "{Problem.converted_rate_too_large(5)}"
+  expect "{Problem.converted_rate_too_large(none, 5)}"
     == "the rate from age 5.000000 would be more than 9223372.036854775807, "
+      + "so use a shorter unit of time"
+}
+
+fn constant_causes(rates: [(Text, Rate)]) -> Causes {
+  Causes.of(rates.map(((name, rate)) => Cause { name, curve: Curve.constant(rate) }))
+}
+
+test "each cause is converted by itself, and the total is their sum" {
+  years = constant_causes([("wear", 0.1), ("surge", 0.2), ("theft", 0)])
+  expect years.converted(1, 12) fails :inexact_converted_rate(some("wear"), 0)
+
+  months = years.converted(1, 12, :down)
+  expect months
+    == constant_causes([("wear", 0.008333333333), ("surge", 0.016666666666), ("theft", 0)])
+  expect months.total == Curve.constant(0.024999999999)
+
+  shares = months.shares() else panic("some lives end")
+  expect shares.values().map(share => share.to_fixed(4)) == ["0.3333", "0.6667", "0.0000"]
+}
+
+test "a converted total that's too large is refused, though each cause's rate fits" {
+  crowded = constant_causes([("wear", 400_000), ("surge", 400_000)])
+  expect crowded.converted(12, 1) fails :converted_total_too_large
+
+  // The exact total is the largest rate, but neither cause's rate is exact.
+  near = constant_causes([("wear", 2635249.153387078801), ("surge", 0.000000000001)])
+  expect near.total.converted(7, 2) == Curve.constant(max_rate)
+  expect near.converted(7, 2, :down).total == Curve.constant(max_rate - 0.000000000001)
+  expect near.converted(7, 2, :up) fails :converted_total_too_large
+}
+
+test "a refusal names the cause whose rate doesn't convert" {
+  uneven = constant_causes([("wear", 1.2), ("surge", 1_200_000), ("theft", 0.000000000001)])
+  expect uneven.converted(12, 1) fails :converted_rate_too_large(some("surge"), 0)
+  expect uneven.converted(1, 12, :down) fails :converted_to_zero(some("theft"), 0)
+}
+
+test "a cause's breakpoint has to convert, even if the total has none there" {
+  seesaw = Causes.of([
+    Cause { name: "wear", curve: curve([(0, 0.1), (1, 0.4)]) },
+    Cause { name: "surge", curve: curve([(0, 0.4), (1, 0.1)]) },
+  ])
+
+  expect seesaw.converted(12, 1) fails :inexact_age(1)
+}
+
+test "both numbers have to be above zero, even if there are no causes" {
+  (old_units, new_units) = each(bad_units)
+  expect Causes.of([]).converted(old_units, new_units) fails :units_not_positive
+  expect Causes.of([]).converted(12, 1) == Causes.of([])
+}
+
+test "a refusal to convert causes says what to do" {
+  expect "{Problem.converted_to_zero("wear", 5)}"
+    == "the rate of wear from age 5.000000 would round to zero, "
+      + "so round up or use a longer unit of time"
+  expect "{Problem.converted_total_too_large}"
+    == "the causes' total rate would be more than 9223372.036854775807, "
       + "so use a shorter unit of time"
 }
