@@ -23,6 +23,14 @@ pub fn Causes.converted(self, old_units: Int, new_units: Int, rounding: Round? =
   Causes.of(list) catch :rate_too_large { fail :converted_total_too_large }
 }
 
+// The same endings, with the bands and the times watched in another unit. Neither is ever rounded.
+pub fn Tally.converted(self, old_units: Int, new_units: Int) -> Tally fails Problem {
+  change = UnitChange.of(old_units, new_units)
+  starts = @starts.map(start => change.age(start))
+  times = List.filled_by(@times.size, band => change.time(@times[band], @starts[band]))
+  Tally { names: @names, starts, times, ended_by: @ended_by }
+}
+
 type Units = Int where it >= 1
 type UnitChange { old_units: Units, new_units: Units }
 
@@ -47,6 +55,14 @@ fn UnitChange.age(self, age: Age) -> Age fails Problem {
   units = Int.of(product / @old_units) else fail :converted_age_too_large(age)
   if product % @old_units != 0 { fail :inexact_age(age) }
   SignedAge.units(units)
+}
+
+// The time watched in the band that begins at `from`.
+fn UnitChange.time(self, time: Age, from: Age) -> Age fails Problem {
+  @age(time) catch problem {
+    if problem is :inexact_age(_) { fail :inexact_time(from) }
+    fail :converted_time_too_large(from)
+  }
 }
 
 fn UnitChange.rate(self, stretch: Stretch, name: Str?, rounding: Round?) -> Rate fails Problem {

@@ -60,6 +60,8 @@ pub type Problem =
   | inexact_converted_rate(Text?, Age)  // The cause's name is none for a curve by itself.
   | converted_to_zero(Text?, Age)
   | converted_rate_too_large(Text?, Age)
+  | inexact_time(Age)
+  | converted_time_too_large(Age)
   | converted_total_too_large
 
 pub Problem is Shown {
@@ -101,6 +103,12 @@ pub Problem is Shown {
         "{which_rate(name, from)} would round to zero, so round up or use a longer unit of time"
       :converted_rate_too_large(name, from) =>
         "{which_rate(name, from)} would be more than {max_rate}, so use a shorter unit of time"
+      :inexact_time(from) =>
+        "the time watched in the band from age {from} would need more than 6 places, and times are "
+          + "never rounded, so use a unit of time that divides the old one evenly"
+      :converted_time_too_large(from) =>
+        "the time watched in the band from age {from} would be more than {max_age}, "
+          + "so use a longer unit of time"
       :converted_total_too_large =>
         "the causes' total rate would be more than {max_rate}, so use a shorter unit of time"
     }

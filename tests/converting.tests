@@ -1,5 +1,8 @@
-import risks { Cause, Causes, Curve, Problem, Rate, SignedRate, max_age, max_count, max_rate }
+import risks {
+  Cause, Causes, Curve, Problem, Rate, Record, SignedRate, Tally, max_age, max_count, max_rate,
+}
 import ./samples { curve }
+import ./studies { Study, ended, going, names, pump_tally, wear_tally }
 
 fn life_of(risk: Curve) -> Text {
   match risk.expected_life() {
@@ -172,4 +175,60 @@ test "a refusal to convert causes says what to do" {
   expect "{Problem.converted_total_too_large}"
     == "the causes' total rate would be more than 9223372.036854775807, "
       + "so use a shorter unit of time"
+}
+
+test "a tally in months pools with one in years" {
+  records = [ended(0, 12, "surge"), ended(0, 48, "wear", 2), going(0, 72), going(12, 48)]
+  months = Tally.of(["wear", "surge"], [0, 24], records)
+  converted = months.converted(12, 1)
+  expect months.times == [96, 120]
+  expect converted.starts == [0, 2] and converted.times == [8, 10]
+
+  years = pump_tally([ended(0, 1, "surge"), ended(0, 4, "wear", 2), going(0, 6), going(1, 4)])
+  expect converted == years
+
+  pooled = converted.pooled(years)
+  expect pooled.times == [16, 20]
+  expect pooled.endings("surge") == [2, 0] and pooled.endings("wear") == [0, 4]
+}
+
+test "converting a tally is tallying its records in the new unit" (study: Study) {
+  records = study.records().map(record => {
+    Record { ..record, began: record.began * 12, stopped: record.stopped * 12 }
+  })
+
+  months = Tally.of(names, study.starts().map(start => start * 12), records)
+  expect study.tally().converted(1, 12) == months
+  expect months.converted(12, 1) == study.tally()
+}
+
+test "a tally needs both numbers to be above zero" {
+  (old_units, new_units) = each(bad_units)
+  expect wear_tally([0], []).converted(old_units, new_units) fails :units_not_positive
+}
+
+test "a band's start and its time are never rounded" {
+  expect wear_tally([0, 1], []).converted(12, 1) fails :inexact_age(1)
+  expect wear_tally([0, 12], [going(0, 13)]).converted(12, 1) fails :inexact_time(12)
+
+  // Each record's own time needn't divide evenly.
+  expect wear_tally([0, 12], [going(0, 13), going(0, 14)]).converted(12, 1).times == [2, 0.25]
+}
+
+test "a band's start or time that's too large is refused" {
+  long = wear_tally([0], [going(0, 1_000_000, 1_000_000)])
+  expect long.converted(1, 12) fails :converted_time_too_large(0)
+  expect wear_tally([0, 1e12], []).converted(1, 12) fails :converted_age_too_large(1e12)
+
+  largest = wear_tally([0, max_age], [going(0, max_age), ended(0, 0, "wear", max_count)])
+  expect largest.converted(7, 1).converted(1, 7) == largest
+}
+
+test "a refusal to convert a tally says what to do" {
+  expect "{Problem.inexact_time(12)}"
+    == "the time watched in the band from age 12.000000 would need more than 6 places, "
+      + "and times are never rounded, so use a unit of time that divides the old one evenly"
+  expect "{Problem.converted_time_too_large(12)}"
+    == "the time watched in the band from age 12.000000 would be more than 9223372036854.775807, "
+      + "so use a longer unit of time"
 }
