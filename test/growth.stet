@@ -29,6 +29,8 @@ fn try_every_call(sizes: [Int]) {
   _ = tasks.isolated(limits, () => causes.shares())
   _ = tasks.isolated(limits, () => causes.shares(before: middle))
   _ = tasks.isolated(limits, () => causes.given_lasted(middle))
+  _ = tasks.isolated(limits, () => causes.converted(7, 7, :half_even))
+  _ = tasks.isolated(limits, () => total.converted(1, 12, :up))
   _ = tasks.isolated(limits, () => total.plus(total.delayed(0.5)))
   _ = tasks.isolated(limits, () => total.scaled(0.5, :half_even))
   _ = tasks.isolated(limits, () => total.spliced(middle, total.scaled(2)))

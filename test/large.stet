@@ -41,6 +41,7 @@ fn main() {
   check(total.plus(total) == total.scaled(2), "doubling is adding")
   check(total.delayed(5).given_lasted(5) == total, "lasting undoes a delay")
   check(total.spliced(0.5, total) == total, "a splice with itself changes nothing")
+  check(causes.converted(1, 8).converted(8, 1) == causes, "an exact change of unit can be undone")
 
   chances = total.stretches.map(stretch => -total.chance_of_lasting(stretch.from))
   check(chances.is_sorted(), "the chance of lasting never rises")

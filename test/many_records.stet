@@ -1,5 +1,5 @@
-// Tallies, pools and estimates a million records. Each call has a limit that it would break if its
-// time grew as records times bands, or as causes times bands.
+// Tallies, pools, converts and estimates a million records. Each call has a limit that it would
+// break if its time grew as records times bands, or as causes times bands.
 import random
 import risks { Age, Record, SignedAge, SignedRate, Tally }
 import tasks
@@ -42,6 +42,9 @@ fn try_every_call(cause_count: Int, band_count: Int) {
   north = Tally.of(names, starts, records[..record_count / 3])
   south = Tally.of(names, starts, records[record_count / 3..])
   check(tasks.isolated(limits, () => south.pooled(north) == tally), "pooling changes nothing")
+
+  months = tasks.isolated(limits, () => tally.converted(1, 12))
+  check(months.converted(12, 1) == tally, "a change of unit can be undone")
 
   causes = tasks.isolated(limits, () => tally.estimated(:half_even))
   for cause in [causes.list[0], causes.list[cause_count - 1]] {
