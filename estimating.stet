@@ -163,14 +163,21 @@ pub spec fn quotient(endings: Int, time: Age, rounding: Round?) -> Int {
   claim result >= 0
 
   if time == 0 or endings <= 0 { return 0 }
-  below = endings * 1_000_000_000_000_000_000 / time.units
-  rest = endings * 1_000_000_000_000_000_000 % time.units
+  divided(endings * 1_000_000_000_000_000_000, time.units, rounding)
+}
+
+// The exact quotient, rounded once.
+spec fn divided(dividend: Int, divisor: Int, rounding: Round?) -> Int {
+  require divisor > 0
+
+  below = dividend / divisor
+  rest = dividend % divisor
   goes_up = match rounding else :down {
     :down | :floor => false
     :up | :ceiling => rest > 0
-    :half_down => 2 * rest > time.units
-    :half_up => 2 * rest >= time.units
-    :half_even => 2 * rest > time.units or (2 * rest == time.units and below % 2 == 1)
+    :half_down => 2 * rest > divisor
+    :half_up => 2 * rest >= divisor
+    :half_even => 2 * rest > divisor or (2 * rest == divisor and below % 2 == 1)
   }
 
   if goes_up { below + 1 } else { below }

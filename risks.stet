@@ -7,7 +7,7 @@ pub module
 must only panic explicitly
 
 part combining, shifting, lifetime, causes, blame, records, tallying, estimating, converting
-part proofs/stretches, proofs/hazards, proofs/times, proofs/estimates, proofs/tallies
+part proofs/stretches, proofs/hazards, proofs/times, proofs/estimates, proofs/tallies, proofs/units
 
 import math
 import ./decay { Hazard }
