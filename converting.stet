@@ -14,6 +14,9 @@ pub fn Curve.converted(self, old_units: Int, new_units: Int, rounding: Round? = 
       and (if fails problem { change.curve_has_problem(self, none, problem, rounding) })
   }
 
+  // The expected life is unbounded in both units or in neither.
+  claim if succeeds { (result.final_rate() == 0) == (@final_rate() == 0) }
+
   UnitChange.of(old_units, new_units).curve(self, none, rounding)
 }
 
@@ -42,6 +45,12 @@ pub fn Causes.converted(self, old_units: Int, new_units: Int, rounding: Round? =
       }
   }
 
+  claim if succeeds {
+    (result.total.final_rate() == 0) == (@total.final_rate() == 0) and every index, cause in @list {
+      (result.list[index].curve.final_rate() == 0) == (cause.curve.final_rate() == 0)
+    }
+  }
+
   change = UnitChange.of(old_units, new_units)
   var list = List<Cause>()
   for index, cause in @list {
@@ -60,6 +69,7 @@ pub fn Causes.converted(self, old_units: Int, new_units: Int, rounding: Round? =
     total_of_converted(change, @list, list, age, rounding)
   }
 
+  proof same_zeros_same_total(curves_of(@list), curves_of(list), max_age)
   Causes.of(list) catch :rate_too_large { fail :converted_total_too_large }
 }
 
@@ -104,6 +114,7 @@ fn UnitChange.of(old_units: Int, new_units: Int) -> UnitChange fails Problem {
 fn UnitChange.curve(self, curve: Curve, name: Str?, rounding: Round?) -> Curve fails Problem {
   claim succeeds == @converts_curve(curve, rounding)
   claim if succeeds { @is_converted(result, curve, rounding) }
+  claim if succeeds { (result.final_rate() == 0) == (curve.final_rate() == 0) }
   claim if fails problem { @curve_has_problem(curve, name, problem, rounding) }
 
   var stretches = List<Stretch>()

@@ -1,8 +1,11 @@
 // Laws about several calls. Each function makes the calls, and is proved to return true. This file
 // is only here for its proofs, and the package's users can't import it.
 
-import ./risks { Age, Curve, same_rates_are_same_curve, total_rate }
+import ./risks {
+  Age, Causes, Curve, same_rates_are_same_causes, same_rates_are_same_curve, total_rate,
+}
 import ./risks { Count, Record, Tally, are_valid, endings_in, same_numbers_are_same_tally, time_in }
+import ./risks { equal_units_keep_the_total, is_same_ratio, same_ratio_same_numbers }
 
 // The order in which curves are added makes no difference, even to whether they're refused.
 
@@ -127,4 +130,91 @@ fn have_same_tally(names: [Text], starts: [Age], a: [Record], b: [Record]) -> Bo
   second = tally_of(names, starts, b) else return false
   proof same_numbers_are_same_tally(first, second)
   first == second
+}
+
+// Two equal numbers change nothing, and are never refused.
+
+pub fn equal_units_keep_a_curve(curve: Curve, units: Int, rounding: Round?) -> Bool {
+  proved require units >= 1
+  claim result
+
+  is_same(converted_curve(curve, units, units, rounding), curve)
+}
+
+pub fn equal_units_keep_causes(causes: Causes, units: Int, rounding: Round?) -> Bool {
+  proved require units >= 1
+  claim result
+
+  proof equal_units_keep_the_total(causes, units, rounding)
+  converted = converted_causes(causes, units, units, rounding) else return false
+  proof same_rates_are_same_causes(converted, causes)
+  converted == causes
+}
+
+pub fn equal_units_keep_a_tally(tally: Tally, units: Int) -> Bool {
+  proved require units >= 1
+  claim result
+
+  converted = converted_tally(tally, units, units) else return false
+  proof same_numbers_are_same_tally(converted, tally)
+  converted == tally
+}
+
+// Only the ratio of the two numbers matters, even to whether a change of unit is refused.
+
+pub fn curve_depends_on_ratio(
+  curve: Curve,
+  a: Int,
+  b: Int,
+  c: Int,
+  d: Int,
+  rounding: Round?,
+) -> Bool {
+  proved require is_same_ratio(a, b, c, d)
+  claim result
+
+  proof same_ratio_same_numbers(a, b, c, d, rounding)
+  is_same(converted_curve(curve, a, b, rounding), converted_curve(curve, c, d, rounding))
+}
+
+pub fn causes_depend_on_ratio(
+  causes: Causes,
+  a: Int,
+  b: Int,
+  c: Int,
+  d: Int,
+  rounding: Round?,
+) -> Bool {
+  proved require is_same_ratio(a, b, c, d)
+  claim result
+
+  proof same_ratio_same_numbers(a, b, c, d, rounding)
+  first = converted_causes(causes, a, b, rounding)
+    else return converted_causes(causes, c, d, rounding) is none
+  second = converted_causes(causes, c, d, rounding) else return false
+  proof same_rates_are_same_causes(first, second)
+  first == second
+}
+
+pub fn tally_depends_on_ratio(tally: Tally, a: Int, b: Int, c: Int, d: Int) -> Bool {
+  proved require is_same_ratio(a, b, c, d)
+  claim result
+
+  proof same_ratio_same_numbers(a, b, c, d, none)
+  first = converted_tally(tally, a, b) else return converted_tally(tally, c, d) is none
+  second = converted_tally(tally, c, d) else return false
+  proof same_numbers_are_same_tally(first, second)
+  first == second
+}
+
+fn converted_curve(curve: Curve, old_units: Int, new_units: Int, rounding: Round?) -> Curve? {
+  curve.converted(old_units, new_units, rounding) catch _ { return none }
+}
+
+fn converted_causes(causes: Causes, old_units: Int, new_units: Int, rounding: Round?) -> Causes? {
+  causes.converted(old_units, new_units, rounding) catch _ { return none }
+}
+
+fn converted_tally(tally: Tally, old_units: Int, new_units: Int) -> Tally? {
+  tally.converted(old_units, new_units) catch _ { return none }
 }

@@ -51,6 +51,26 @@ proof fn has_same_next(a: [Stretch], b: [Stretch], index: Int) {
   rate_of_covering(a, index, age)
 }
 
+// Causes with the same names and the same rates at every age are equal.
+pub proof fn same_rates_are_same_causes(a: Causes, b: Causes) {
+  require a.list.size == b.list.size,
+    every index, cause in a.list {
+      cause.name == b.list[index].name and every age: Age {
+        rate_in(cause.curve.stretches, age) == rate_in(b.list[index].curve.stretches, age)
+      }
+    }
+
+  claim a == b
+
+  prove every index, cause in a.list { cause.curve == b.list[index].curve } by {
+    same_rates_are_same_curve(cause.curve, b.list[index].curve)
+  }
+
+  prove a.list == b.list
+
+  same_rates_are_same_curve(a.total, b.total)
+}
+
 // If each curve has at one age the rate that its counterpart has at another, so do their totals.
 proof fn shifted_total(before: [Curve], after: [Curve], age: SignedAge, more: SignedAge) {
   require before.size == after.size

@@ -41,3 +41,66 @@ proof fn total_of_converted(
 
   claim total_rate(curves_of(after), age).units == change.total_at(before, age, rounding)
 }
+
+// A total is zero just where every rate in it is.
+proof fn same_zeros_same_total(before: [Curve], after: [Curve], age: Age) {
+  require after.size == before.size,
+    every index, curve in before {
+      (rate_in(after[index].stretches, age) == 0) == (rate_in(curve.stretches, age) == 0)
+    }
+
+  claim (total_rate(after, age) == 0) == (total_rate(before, age) == 0)
+}
+
+// With two equal numbers, the total is what it was, so it fits.
+pub proof fn equal_units_keep_the_total(causes: Causes, units: Int, rounding: Round?) {
+  require units >= 1
+
+  spec change = UnitChange { old_units: units, new_units: units }
+
+  claim every age: Age {
+    change.total_at(causes.list, age, rounding) == rate_in(causes.total.stretches, age).units
+  } by {
+    total_of_converted(change, causes.list, causes.list, age, rounding)
+  }
+}
+
+// Equal fractions round alike.
+proof fn same_fraction_same_quotient(a: Int, b: Units, c: Int, d: Units, rounding: Round?) {
+  require a >= 0, c >= 0, a * d == b * c
+  claim a / b == c / d and (a % b == 0) == (c % d == 0)
+  claim divided(a, b, rounding) == divided(c, d, rounding)
+
+  prove a / b == c / d
+  prove a % b * d == c % d * b
+  prove (2 * (a % b) > b) == (2 * (c % d) > d) and (2 * (a % b) == b) == (2 * (c % d) == d)
+}
+
+// Whether `a` to `b` and `c` to `d` are one ratio.
+pub spec fn is_same_ratio(a: Int, b: Int, c: Int, d: Int) -> Bool {
+  a >= 1 and b >= 1 and c >= 1 and d >= 1 and a * d == b * c
+}
+
+// Two ways to write one ratio convert every age and rate alike.
+pub proof fn same_ratio_same_numbers(a: Int, b: Int, c: Int, d: Int, rounding: Round?) {
+  require is_same_ratio(a, b, c, d)
+
+  spec one = UnitChange { old_units: a, new_units: b }
+  spec other = UnitChange { old_units: c, new_units: d }
+
+  claim every age: Age {
+    one.converts_age(age) == other.converts_age(age)
+      and age.units * b / a == age.units * d / c
+      and age.units * a / b == age.units * c / d
+  } by {
+    same_fraction_same_quotient(age.units * b, a, age.units * d, c, none)
+    same_fraction_same_quotient(age.units * a, b, age.units * c, d, none)
+  }
+
+  claim every rate: Rate {
+    one.converts_rate(rate, rounding) == other.converts_rate(rate, rounding)
+      and one.new_rate(rate, rounding) == other.new_rate(rate, rounding)
+  } by {
+    same_fraction_same_quotient(rate.units * a, b, rate.units * c, d, rounding)
+  }
+}
