@@ -17,6 +17,17 @@ pub fn Curve.converted(self, old_units: Int, new_units: Int, rounding: Round? = 
   // The expected life is unbounded in both units or in neither.
   claim if succeeds { (result.final_rate() == 0) == (@final_rate() == 0) }
 
+  // Without rounding, a moment is just as likely to be reached, whichever unit it's given in.
+  claim if succeeds and rounding is none {
+    every age: Age {
+      every new_age: Age {
+        if new_age * old_units == age * new_units {
+          result.chance_of_lasting(new_age) == @chance_of_lasting(age)
+        }
+      }
+    }
+  }
+
   UnitChange.of(old_units, new_units).curve(self, none, rounding)
 }
 
@@ -115,6 +126,7 @@ fn UnitChange.curve(self, curve: Curve, name: Str?, rounding: Round?) -> Curve f
   claim succeeds == @converts_curve(curve, rounding)
   claim if succeeds { @is_converted(result, curve, rounding) }
   claim if succeeds { (result.final_rate() == 0) == (curve.final_rate() == 0) }
+  claim if succeeds and rounding is none { @has_same_hazards(result.stretches, curve.stretches) }
   claim if fails problem { @curve_has_problem(curve, name, problem, rounding) }
 
   var stretches = List<Stretch>()
@@ -133,6 +145,12 @@ fn UnitChange.curve(self, curve: Curve, name: Str?, rounding: Round?) -> Curve f
   }
 
   proof stretches_give_every_rate(self, curve, stretches, rounding)
+  prove if rounding is none {
+    has_no_repeats(stretches) and @has_same_hazards(stretches, curve.stretches)
+  } by {
+    exact_change_keeps_hazards(self, stretches, curve)
+  }
+
   joined(stretches)
 }
 
@@ -194,6 +212,15 @@ spec fn UnitChange.new_rate_at(self, curve: Curve, age: Age, rounding: Round?) -
 spec fn UnitChange.is_converted(self, after: Curve, before: Curve, rounding: Round?) -> Bool {
   every age: Age {
     rate_in(after.stretches, age).units == @new_rate_at(before, age, rounding)
+  }
+}
+
+spec fn UnitChange.has_same_hazards(self, after: [Stretch], before: [Stretch]) -> Bool {
+  every age: Age {
+    every new_age: Age {
+      new_age * @old_units != age * @new_units
+        or hazard_in(after, new_age) == hazard_in(before, age)
+    }
   }
 }
 

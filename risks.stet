@@ -167,11 +167,13 @@ pub fn Curve.constant(rate: Rate) -> Curve {
 fn joined(stretches: [Stretch]) -> Curve {
   proved require is_in_order(stretches)
   claim every age: Age { rate_in(result.stretches, age) == rate_in(stretches, age) }
+  claim if has_no_repeats(stretches) { result.stretches == stretches }
 
   var kept: List<Stretch> = [stretches[0]]
   for index in 1..stretches.size {
     invariant kept[kept.size - 1].from <= stretches[index - 1].from
     invariant kept[kept.size - 1].rate == stretches[index - 1].rate
+    invariant not has_no_repeats(stretches) or kept == stretches[..index]
 
     // Leaving out a stretch that repeats a rate changes the rate at no age.
     invariant every age: Age { rate_in(kept, age) == rate_in(stretches[..index], age) }

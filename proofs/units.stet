@@ -26,6 +26,57 @@ proof fn stretches_give_every_rate(
   }
 }
 
+spec fn UnitChange.is_exact(self, after: [Stretch], before: [Stretch]) -> Bool {
+  after.size == before.size and every index, stretch in before {
+    after[index].from * @old_units == stretch.from * @new_units
+      and after[index].rate * @new_units == stretch.rate * @old_units
+  }
+}
+
+// Without rounding, rates that differed still do, and the area up to each moment is the same.
+proof fn exact_change_keeps_hazards(change: UnitChange, after: [Stretch], curve: Curve) {
+  require change.is_exact(after, curve.stretches)
+  claim has_no_repeats(after) and change.has_same_hazards(after, curve.stretches)
+
+  prove every age: Age {
+    every new_age: Age {
+      if new_age * change.old_units == age * change.new_units {
+        hazard_in(after, new_age) == hazard_in(curve.stretches, age)
+      }
+    }
+  } by {
+    same_area(change, after, curve.stretches, new_age, age)
+  }
+}
+
+// Each stretch gets as much shorter as its rate gets higher.
+proof fn same_area(
+  change: UnitChange,
+  after: [Stretch],
+  before: [Stretch],
+  new_age: Age,
+  age: Age,
+) {
+  require change.is_exact(after, before), new_age * change.old_units == age * change.new_units
+  claim hazard_in(after, new_age) == hazard_in(before, age)
+
+  if before.size > 0 {
+    last = before.size - 1
+    same_area(
+      change,
+      after[..last],
+      before[..last],
+      min(new_age, after[last].from),
+      min(age, before[last].from),
+    )
+
+    new_length = max(new_age.units - after[last].from.units, 0)
+    length = max(age.units - before[last].from.units, 0)
+    prove new_length * change.old_units == length * change.new_units
+    prove after[last].rate.units * new_length == before[last].rate.units * length
+  }
+}
+
 proof fn total_of_converted(
   change: UnitChange,
   before: [Cause],
