@@ -156,7 +156,6 @@ pub fn equal_units_keep_a_tally(tally: Tally, units: Int) -> Bool {
   claim result
 
   converted = converted_tally(tally, units, units) else return false
-  proof same_numbers_are_same_tally(converted, tally)
   converted == tally
 }
 

@@ -173,7 +173,6 @@ fn joined(stretches: [Stretch]) -> Curve {
   for index in 1..stretches.size {
     invariant kept[kept.size - 1].from <= stretches[index - 1].from
     invariant kept[kept.size - 1].rate == stretches[index - 1].rate
-    invariant not has_no_repeats(stretches) or kept == stretches[..index]
 
     // Leaving out a stretch that repeats a rate changes the rate at no age.
     invariant every age: Age { rate_in(kept, age) == rate_in(stretches[..index], age) }

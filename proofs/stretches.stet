@@ -66,8 +66,6 @@ pub proof fn same_rates_are_same_causes(a: Causes, b: Causes) {
     same_rates_are_same_curve(cause.curve, b.list[index].curve)
   }
 
-  prove a.list == b.list
-
   same_rates_are_same_curve(a.total, b.total)
 }
 

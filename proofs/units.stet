@@ -21,7 +21,6 @@ proof fn stretches_give_every_rate(
   } by {
     spec old_age = SignedAge.units(age.units * change.old_units / change.new_units)
     spec index = curve.index_at(min(old_age, max_age))
-    prove covers(curve.stretches, index, old_age)
     prove covers(stretches, index, age)
   }
 }
@@ -73,6 +72,8 @@ proof fn same_area(
     new_length = max(new_age.units - after[last].from.units, 0)
     length = max(age.units - before[last].from.units, 0)
     prove new_length * change.old_units == length * change.new_units
+
+    // The ratio cancels in a rate times a length.
     prove after[last].rate.units * new_length == before[last].rate.units * length
   }
 }
@@ -122,9 +123,7 @@ proof fn same_fraction_same_quotient(a: Int, b: Units, c: Int, d: Units, roundin
   claim a / b == c / d and (a % b == 0) == (c % d == 0)
   claim divided(a, b, rounding) == divided(c, d, rounding)
 
-  prove a / b == c / d
   prove a % b * d == c % d * b
-  prove (2 * (a % b) > b) == (2 * (c % d) > d) and (2 * (a % b) == b) == (2 * (c % d) == d)
 }
 
 // Whether `a` to `b` and `c` to `d` are one ratio.
