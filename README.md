@@ -3,7 +3,8 @@
 A Stet package for lifetimes whose failure rates change with age. Give each cause a rate for each
 stretch of age. The package adds, scales, delays and splices those curves exactly, and gives the
 chance of lasting, the expected remaining life and each cause's share of the endings. If you have
-records of real lives and no rates, it can [estimate them](#from-records-to-shares).
+records of real lives and no rates, it can [estimate them](#from-records-to-shares). If they're
+in different units of time, it can [convert them](#changing-the-unit-of-time).
 
 Add it to a program with `stet add PATH/TO/THIS/FOLDER local/risks`, and then:
 
@@ -74,6 +75,55 @@ lives were seen, and not that they last forever. You can:
   splice each cause's curve, and pass them to `Causes.of`.
 - Ask only about ages that were watched, with `chance_of_lasting(age)` and `shares(before: age)`.
 
+## Changing the unit of time
+
+`converted(old_units, new_units)` puts a curve, causes or a tally into another unit, where so many
+old units make so many new ones. Months to years is `(12, 1)`, years to months is `(1, 12)`, and
+days to years is `(1461, 4)`. Nothing records which unit a curve or a tally is in, so convert before
+you add or pool.
+
+```stet
+import local/risks { Record, Tally }
+
+fn main() {
+  // One site keeps its records in months, and the other in years.
+  north = Tally.of(["wear", "surge"], [0, 24], [
+    Record { stopped: 7, cause: "surge" },
+    Record { stopped: 41, cause: "wear" },
+  ])
+
+  south = Tally.of(["wear", "surge"], [0, 2], [
+    Record { stopped: 4, cause: "wear", lives: 2 },
+    Record { stopped: 6 },
+  ])
+
+  // 1 year makes 12 months.
+  both = north.pooled(south.converted(1, 12))
+  Console.print("{both.times}")                    // [103.000000, 113.000000]
+  Console.print("{both.endings("wear") else []}")  // [0, 3]
+
+  // The estimate is by the month, and 12 months make 1 year.
+  pump = both.estimated(:half_even).converted(12, 1)
+  Console.print(pump.total.chance_of_lasting(5).to_fixed(4))  // 0.3046
+}
+```
+
+**Ages and times watched are never rounded,** even if you name a way to round rates. So pool in the
+shorter unit: `north.converted(12, 1)` is refused, because 31 months are 2.58333… years. If neither
+unit divides the other, use one that divides both, such as quarter days for days and years.
+
+A refusal gives the age, in the old unit, at which the stretch or band at fault begins. `name` is
+the cause's, or none for a curve by itself.
+
+| Problem | What to do |
+|-|-|
+| `:units_not_positive`, which comes before any other | Give two numbers that are at least 1 |
+| `:inexact_age(age)`, `:inexact_time(age)` | Use a unit that divides the old one evenly |
+| `:inexact_converted_rate(name, age)` | Name a way to round |
+| `:converted_to_zero(name, age)`, of a rate above zero | Round `:up`, or use a longer unit |
+| `:converted_age_too_large(age)`, `:converted_time_too_large(age)` | Use a longer unit |
+| `:converted_rate_too_large(name, age)`, `:converted_total_too_large` | Use a shorter unit |
+
 ## Calls
 
 None of them changes the curve or the tally that it's called on.
@@ -96,6 +146,9 @@ None of them changes the curve or the tally that it's called on.
 | `tally.names`, `tally.starts`, `tally.times`, `tally.endings(name)` | What it shows. The last three have an item for each band, and `endings` is none for a name that isn't listed. Tallies are `==` if they show the same |
 | `tally.pooled(other)` | The tally of both their records. They need the same names in the same order, and the same bands |
 | `tally.estimated()`, `tally.estimated(:half_even)` | `Causes`, in the order named. A rate that needs rounding is refused, unless you say how |
+| `a.converted(old_units, new_units)` | The same risk in another unit of time. A rate that needs rounding is refused, unless you say how, as in `a.converted(1, 12, :half_even)` |
+| `causes.converted(old_units, new_units)` | Each cause converted by itself, with the same choice of rounding. The `total` is their sum, so with rounding it can differ from the old total converted |
+| `tally.converted(old_units, new_units)` | The same endings, with the bands and times in another unit |
 
 Shares are of the endings that happen, so they add up to 1 even if some lives never end. The chance
 that one cause ends a life before an age is its share before that age, times
@@ -134,8 +187,9 @@ or count that doesn't fit. A refused estimate gives the age at which the band at
   1e-297, from where it has fewer digits and at last is 0.
 
 `rate_at` and `chance_of_lasting` are binary searches, and the other calls on a curve or two take
-linear time. `Curve.sum`, `Causes.of` and `shares` take n log n, for n stretches in all. With a
-million stretches, each call takes under a second, however they're shared among the causes.
+linear time. `Curve.sum`, `Causes.of`, `causes.converted` and `shares` take n log n, for n stretches
+in all. With a million stretches, each call takes under a second, however they're shared among the
+causes.
 
 `Tally.of` makes a few binary searches of the bands for each record, and no call's time grows as
 records times bands, or as causes times bands. With a million records in ten thousand bands, each
@@ -173,6 +227,16 @@ call takes under a second.
   cause is listed, in the order named.
 - Estimating is refused exactly when one of the four problems above applies. If a band wasn't
   watched, the first such band is what's reported.
+- A converted curve or cause has, at every moment, the rate that it had then, in the new unit:
+  exactly, or rounded once in the way that you name. Causes keep their names and order, and their
+  total is the sum of the converted rates. A converted tally has exactly the converted bands and
+  times, and the same names and endings.
+- A change of unit is refused exactly when one of the problems in its table applies.
+- Only the ratio of the two numbers matters, to the result and to whether it's refused. Two equal
+  numbers above zero change nothing, and are never refused.
+- Changing the unit never changes whether the expected life is unbounded, for a curve, a cause or
+  the causes' total. A curve that's converted without rounding has the same chance of lasting to
+  each moment, to the last digit.
 - A refusal names a problem that the input has, though it may have others too. An index is that of
   the first stretch or band that's out of order, or of the first bad record.
 
@@ -186,6 +250,8 @@ call takes under a second.
   depend on the order of the causes.
 - That a life or a share is never NaN, so that a cause which wasn't at work gets exactly 0.
 - Which problem an estimate reports, if every band was watched and it has several.
+- Which problem a change of unit reports, if it has several, and that only the ratio decides it.
+- That a change of unit without rounding is undone by the opposite one.
 - The words of each problem.
 - That no call's time grows much faster than its input, for one cause or half a million, and for
   one band or a million.
