@@ -197,6 +197,7 @@ call takes under a second.
 
 ## What's proved
 
+**Curves**
 - The chance of lasting is 1 at age 0, stays between 0 and 1, and never rises with age. That's
   proved of the very floats that are returned, rounding included. It's worked out from the exact
   area under the curve. How close it is to e^-area is only tested.
@@ -204,17 +205,22 @@ call takes under a second.
   give exactly the right rate at every age. They're refused only for stretches that are out of order
   or don't begin at 0, or for a number that doesn't fit its type.
 - Scaling with rounding gives the exact product at every age, rounded in the way that you name,
-  which is off by less than 1e-12. It's refused only if a rounded rate is too large.
+  which is off by less than 1e-12. It's refused only if a rounded rate is too large, so it can take
+  a tiny rate to zero.
 - Curves add up to the same curve in any order or grouping. If one order is refused, all are.
 - Curves with the same rate at every age have the same breakpoints, and are `==`.
 - The expected life is unbounded exactly when the final rate is zero.
 - The remaining life at an age is the expected life of the curve conditioned on that age, and at age
   0 it's the expected life, to the last digit. The number itself is only tested.
+
+**Causes**
 - `Causes.of` accepts a list exactly when its names differ, byte for byte, and its total rate fits
   at every age. The `total` is the sum of the causes' rates, also after conditioning.
-- There are no shares exactly when that total is zero at every age that's asked about. Otherwise
+- `shares` gives none exactly when that total is zero at every age that's asked about. Otherwise
   every cause is listed, in the order given, and one whose rate is zero at all those ages never gets
   a share above 0. The other shares' sizes are only tested.
+
+**Tallies and estimates**
 - A tally shows exactly the time watched and each cause's endings in each band. Over all the bands,
   those add up to the records' own, so every moment and every ending is counted once.
 - A tally is refused exactly when its names, its bands or a record are wrong, or a band's time or
@@ -225,18 +231,30 @@ call takes under a second.
 - At every age, a cause's estimated rate is that band's endings over its time, exactly or rounded
   once in the way that you name. It's zero exactly where the cause ended no life in the band. Every
   cause is listed, in the order named.
-- Estimating is refused exactly when one of the four problems above applies. If a band wasn't
+- Estimating is refused exactly when a band wasn't watched, a rate needs rounding and no way is
+  named, a rate above zero would round to zero, or a band's total rate doesn't fit. If a band wasn't
   watched, the first such band is what's reported.
+
+**Changes of unit**
 - A converted curve or cause has, at every moment, the rate that it had then, in the new unit:
   exactly, or rounded once in the way that you name. Causes keep their names and order, and their
   total is the sum of the converted rates. A converted tally has exactly the converted bands and
   times, and the same names and endings.
-- A change of unit is refused exactly when one of the problems in its table applies.
+- A change of unit is refused exactly when:
+  - either of the two numbers is less than 1,
+  - an age or a time watched would need more than 6 places, even if you name a way to round,
+  - a rate would need more than 12 places, and you name no way to round,
+  - a rate above zero would round to zero, or
+  - an age, a time, a rate or the causes' total rate would be too large.
 - Only the ratio of the two numbers matters, to the result and to whether it's refused. Two equal
   numbers above zero change nothing, and are never refused.
 - Changing the unit never changes whether the expected life is unbounded, for a curve, a cause or
-  the causes' total. A curve that's converted without rounding has the same chance of lasting to
-  each moment, to the last digit.
+  the causes' total.
+- A curve that's converted without rounding has the same chance of lasting to each moment, to the
+  last digit. Rounding does change chances and lives, and most where a rate is left with few digits:
+  0.0001 a year rounds to 0.000000000003 a second, which is 5% low.
+
+**Refusals**
 - A refusal names a problem that the input has, though it may have others too. An index is that of
   the first stretch or band that's out of order, or of the first bad record.
 
