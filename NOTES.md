@@ -29,7 +29,6 @@
 - Scaling with rounding can take a tiny final rate to zero, which makes the life unbounded.
 - `shares` lists every cause, in the order given. A share that's too small for a float is 0.
 - Names of causes are compared byte for byte, and may be empty.
-- An ending on the edge between two bands belongs to the earlier one even if watching began there.
 - A record that stops before it begins, or names a cause that isn't listed, is refused even if it
   stands for no lives.
 - A tally's problems are reported in this order: names, bands, the first bad record (its ages before

@@ -67,6 +67,18 @@ fn main() {
 }
 ```
 
+**Ages are taken as exact,** and an ending on the edge between two bands belongs to the earlier one.
+Records can't show that an age was cut down, as when 5.7 is given as 5, so no call warns of these:
+- With ages in completed years, a whole year's endings fall on each edge and count in the band
+  before, and the last part of each life isn't counted as watched. With bands from 0, 1 and 5, true
+  rates of 0.01, 0.01 and 0.2 are estimated as 0.02, 0.05 and 0.18.
+- A life that's first watched on an edge, and is recorded as ending at that same age, counts in the
+  band before, where it was never watched.
+
+The remedy for both is to **add half a unit to each age that was cut down,** so that 5 becomes 5.5.
+That goes for `began` too, and for a life that's still going. Leave an age that's exact as it is,
+such as the 0 of a life that was watched from its start.
+
 **If the last band has no endings, the expected life is unbounded.** That band goes on forever, and
 its rates are estimated as zero, however little of it was watched. It usually means that too few old
 lives were seen, and not that they last forever. You can:

@@ -1,3 +1,4 @@
+import random
 import risks { Age, Cause, Causes, Curve, Problem, Rate, Record, SignedAge, Tally }
 import risks { max_age, max_count, max_rate }
 import ./samples { curve }
@@ -36,6 +37,47 @@ test "README.md's ways of dealing with a last band that has no endings work" {
   expect wear_tally([0, 5], records).estimated(:half_even).total.expected_life() is :finite(_)
   expect pump.total.spliced(15, Curve.constant(0.1)).expected_life() is :finite(_)
   expect pump.shares(before: 20) == Map.of_pairs([("wear", 1.0)])
+}
+
+test "ages are taken as exact, so one that was cut down to an edge counts in the band before" {
+  cut = wear_tally([0, 5], [ended(0, 2, "wear"), ended(0, 5, "wear", 4), ended(0, 9, "wear", 5)])
+  expect cut.times == [47, 20] and cut.endings("wear") == [5, 5]
+  expect cut.estimated(:half_even).total == curve([(0, 0.106382978723), (5, 0.25)])
+
+  mended =
+    wear_tally([0, 5], [ended(0, 2.5, "wear"), ended(0, 5.5, "wear", 4), ended(0, 9.5, "wear", 5)])
+  expect mended.times == [47.5, 24.5] and mended.endings("wear") == [1, 9]
+  expect mended.estimated(:half_even).total == curve([(0, 0.021052631579), (5, 0.367346938776)])
+}
+
+test "a life that ends on the edge where it was first watched counts in the band before" {
+  sudden = wear_tally([0, 2], [going(0, 2), ended(2, 2, "wear"), going(2, 5)])
+  expect sudden.estimated(:half_even).total == curve([(0, 0.5), (2, 0)])
+  expect sudden == wear_tally([0, 2], [ended(0, 2, "wear"), going(2, 5)])
+
+  mended = wear_tally([0, 2], [going(0, 2), ended(2, 2.5, "wear"), going(2, 5)])
+  expect mended.estimated(:half_even).total == curve([(0, 0), (2, 0.285714285714)])
+}
+
+// Draws lives from a rate of 0.01, then 0.2 from age 5. Each is recorded in completed years plus
+// `added`, and this gives the estimate for the bands from 0, 1 and 5.
+fn from_completed_years(added: Age) -> List<Text> {
+  var rng = random.new(1)
+  records = List.filled_by(200_000, _ => {
+    area = -(1.0 - rng.float()).ln()
+    age = if area < 0.05 { area / 0.01 } else { 5.0 + (area - 0.05) / 0.2 }
+    years = age.floor().to_int() else panic("a drawn age is finite")
+    ended(0, SignedAge(years) + added, "wear")
+  })
+
+  tally = wear_tally([0, 1, 5], records)
+  wear = tally.estimated(:half_even).total
+  tally.starts.map(start => F64(wear.rate_at(start)).to_fixed(2))
+}
+
+test "README.md's remedy for ages in completed years gives back the true rates" {
+  expect from_completed_years(0) == ["0.02", "0.05", "0.18"]
+  expect from_completed_years(0.5) == ["0.01", "0.01", "0.20"]
 }
 
 test "every band has to be watched, and bands with the same rate are joined in the curve" {
