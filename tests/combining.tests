@@ -67,11 +67,18 @@ test quarters {
   :ceiling   => [2, 3, 3, 3, 4]
 }
 
-test "rounding can take a tiny final rate to zero, which makes the life unbounded" {
+test "a tenth of a risk is still a risk" {
+  seconds = Curve.constant(0.0001).converted(1, 31_557_600, :half_even)
+  expect seconds == Curve.constant(0.000000000003)
+  expect seconds.scaled(0.1, each(:down, :half_even)) fails _
+  expect seconds.scaled(0.1, :up) == Curve.constant(0.000000000001)
+  expect seconds.scaled(0.1, :up).expected_life() is :finite(_)
+  expect seconds.scaled(0.1) fails :inexact_rate
+}
+
+test "rounding can't take a tiny final rate to zero, which would make the life unbounded" {
   tiny = curve([(0, 0.000000000003), (1, 0.000000000001)])
-  halved = tiny.scaled(0.5, :half_even)
-  expect halved == curve([(0, 0.000000000002), (1, 0)])
-  expect tiny.expected_life() is :finite(_) and halved.expected_life() == :unbounded
+  expect tiny.scaled(0.5, :half_even) fails _
 }
 
 test "a scaled rate that's too large is refused, however it's rounded" {
