@@ -22,6 +22,7 @@
     nothing.
 12. Changing the unit never changes whether the expected life is unbounded.
 13. The total of converted causes is the sum of their converted rates.
+14. After scaling by a factor above zero, a rate is zero at exactly the ages where it was before.
 
 ## Other rules that a user would notice
 - The expected life is unbounded even if the chance of reaching the final, zero rate rounds to 0.

@@ -87,6 +87,16 @@ pub fn Curve.scaled(self, factor: Factor, rounding: Round? = none) -> Curve fail
     }
   }
 
+  // Only a factor of zero takes a risk away, and no factor makes one.
+  claim if succeeds {
+    every age: Age {
+      (rate_in(result.stretches, age) == 0) == (factor == 0 or rate_in(@stretches, age) == 0)
+    }
+  }
+
+  // So no other factor changes whether the expected life is unbounded.
+  claim if succeeds and factor > 0 { (result.final_rate() == 0) == (@final_rate() == 0) }
+
   claim if fails {
     fails :rate_too_large or (rounding is none and fails :inexact_rate)
   }
