@@ -27,7 +27,6 @@
 ## Other rules that a user would notice
 - The expected life is unbounded even if the chance of reaching the final, zero rate rounds to 0.
 - A curve can be conditioned on any age, even one whose chance of being reached rounds to 0.
-- Scaling with rounding can take a tiny final rate to zero, which makes the life unbounded.
 - `shares` lists every cause, in the order given. A share that's too small for a float is 0.
 - Names of causes are compared byte for byte, and may be empty.
 - A record that stops before it begins, or names a cause that isn't listed, is refused even if it

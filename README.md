@@ -145,7 +145,7 @@ None of them changes the curve or the tally that it's called on.
 | `Curve.of(stretches)` | A curve. The stretches have to begin at age 0, and be in order |
 | `Curve.constant(rate)` | The same rate at every age |
 | `a.plus(b)`, `Curve.sum(curves)` | The risks together |
-| `a.scaled(factor)` | Every rate times the factor. A product that needs rounding is refused, unless you say how, as in `a.scaled(0.35, :half_even)` |
+| `a.scaled(factor)` | Every rate times the factor. A product that needs rounding is refused, unless you say how, as in `a.scaled(0.35, :half_even)`. So is one above zero that would round to zero |
 | `a.delayed(time)` | No risk for that long, and then `a` from its start |
 | `a.spliced(age, b)` | `a` before that age, and `b` from it on. To start `b` afresh there, pass `b.delayed(age)` |
 | `a.given_lasted(age)` | What's ahead of something that has lasted to that age, which becomes age 0 |
@@ -169,9 +169,13 @@ digits if an ending is very rare: a chance of 1e-12 comes out 0.2% low, and one 
 
 An ending on the edge between two bands belongs to the earlier one, and one at age 0 to the first.
 
-A call that's refused fails with a `Problem`, which prints the reason. A tally is refused for the
-first record that stops before it begins or names a cause that isn't listed, and for a band's time
-or count that doesn't fit. A refused estimate gives the age at which the band at fault begins:
+A call that's refused fails with a `Problem`, which prints the reason. If scaling would round a risk
+away, that's `:scaled_to_zero(age)`, with the age at which the first such stretch begins. Round
+`:up`, or use a longer unit of time.
+
+A tally is refused for the first record that stops before it begins or names a cause that isn't
+listed, and for a band's time or count that doesn't fit. A refused estimate gives the age at which
+the band at fault begins:
 
 | Problem | What to do |
 |-|-|
@@ -217,8 +221,10 @@ call takes under a second.
   give exactly the right rate at every age. They're refused only for stretches that are out of order
   or don't begin at 0, or for a number that doesn't fit its type.
 - Scaling with rounding gives the exact product at every age, rounded in the way that you name,
-  which is off by less than 1e-12. It's refused only if a rounded rate is too large, so it can take
-  a tiny rate to zero.
+  which is off by less than 1e-12. It's refused exactly when a rounded rate is too large, or a
+  product above zero would round to zero.
+- After scaling by a factor above zero, a rate is zero at exactly the ages where it was before, so
+  the expected life is unbounded only if it was before. A factor of zero gives zero at every age.
 - Curves add up to the same curve in any order or grouping. If one order is refused, all are.
 - Curves with the same rate at every age have the same breakpoints, and are `==`.
 - The expected life is unbounded exactly when the final rate is zero.
@@ -268,7 +274,8 @@ call takes under a second.
 
 **Refusals**
 - A refusal names a problem that the input has, though it may have others too. An index is that of
-  the first stretch or band that's out of order, or of the first bad record.
+  the first stretch or band that's out of order, or of the first bad record. The age in
+  `:scaled_to_zero` is that of the first stretch whose rate would round to zero.
 
 ## What's only tested
 

@@ -65,7 +65,7 @@ pub fn Curve.sum(curves: [Curve]) -> Curve fails Problem {
 }
 
 // Multiplies every rate by a factor. If a product needs more places than a rate has, that's
-// refused, unless you say how to round it.
+// refused, unless you say how to round it. One that's above zero is never rounded to zero.
 pub fn Curve.scaled(self, factor: Factor, rounding: Round? = none) -> Curve fails Problem {
   claim if rounding is none {
     succeeds == every stretch in @stretches { scales_exactly(stretch.rate, factor) }
@@ -78,7 +78,9 @@ pub fn Curve.scaled(self, factor: Factor, rounding: Round? = none) -> Curve fail
   }
 
   claim if rounding is some(mode) {
-    succeeds == every stretch in @stretches { rounded(stretch.rate, factor, mode) <= max_rate }
+    succeeds == every stretch in @stretches {
+      rounded(stretch.rate, factor, mode) <= max_rate and not vanishes(stretch.rate, factor, mode)
+    }
   }
 
   claim if succeeds and rounding is some(mode) {
@@ -98,12 +100,19 @@ pub fn Curve.scaled(self, factor: Factor, rounding: Round? = none) -> Curve fail
   claim if succeeds and factor > 0 { (result.final_rate() == 0) == (@final_rate() == 0) }
 
   claim if fails {
-    fails :rate_too_large or (rounding is none and fails :inexact_rate)
+    fails :rate_too_large
+      or if rounding is none { fails :inexact_rate } else { fails :scaled_to_zero(_) }
   }
 
   // A refusal names a problem that one of the rates has.
-  claim if fails :rate_too_large and rounding is none {
-    any stretch in @stretches { rounded(stretch.rate, factor, :down) > max_rate }
+  claim if fails :rate_too_large {
+    any stretch in @stretches {
+      rounded(stretch.rate, factor, rounding else :down) > max_rate
+    }
+  }
+
+  claim if fails :scaled_to_zero(from) and rounding is some(mode) {
+    @stretches.first_where(stretch => vanishes(stretch.rate, factor, mode))?.from == from
   }
 
   claim if fails :inexact_rate {
@@ -121,9 +130,12 @@ pub fn Curve.scaled(self, factor: Factor, rounding: Round? = none) -> Curve fail
 
     invariant rounding is not some(mode) or every done in 0..index {
       products[done].rate == rounded(@stretches[done].rate, factor, mode)
+        and not vanishes(@stretches[done].rate, factor, mode)
     }
 
-    products.push(Stretch { ..stretch, rate: scaled_rate(stretch.rate, factor, rounding) })
+    rate = scaled_rate(stretch.rate, factor, rounding)
+    if rate == 0 and stretch.rate > 0 and factor > 0 { fail :scaled_to_zero(stretch.from) }
+    products.push(Stretch { ..stretch, rate })
   }
 
   prove every age: Age { covers(products, @index_at(age), age) }
@@ -174,6 +186,11 @@ pub spec fn rounded(rate: SignedRate, factor: Factor, rounding: Round) -> Signed
   }
 
   SignedRate.units(if goes_up { below + 1 } else { below })
+}
+
+// Whether a product is above zero, but rounds to zero.
+pub spec fn vanishes(rate: Rate, factor: Factor, rounding: Round) -> Bool {
+  rate > 0 and factor > 0 and rounded(rate, factor, rounding) == 0
 }
 
 // However it's rounded, a rate is off by less than one in its last place. So a product that needs

@@ -40,6 +40,7 @@ pub type Problem =
   | out_of_order(Int)  // The index of a stretch that begins no later than the one before it.
   | rate_too_large
   | inexact_rate
+  | scaled_to_zero(Age)  // Where the first stretch begins whose rate would round to zero.
   | age_too_large
   | repeated_cause(Text)
   | bands_not_from_zero
@@ -71,6 +72,8 @@ pub Problem is Shown {
       :out_of_order(index) => "the stretch at index {index} has to begin after the one before it"
       :rate_too_large => "a rate would be more than {max_rate}"
       :inexact_rate => "a scaled rate would need more than 12 places, so choose a way to round it"
+      :scaled_to_zero(from) => "the scaled rate from age {from} would round to zero, "
+        + "so round up or use a longer unit of time"
       :age_too_large => "a breakpoint would be later than age {max_age}"
       :repeated_cause(name) => "two causes are named {name}"
       :bands_not_from_zero => "the first band has to begin at age 0"

@@ -70,7 +70,7 @@ test quarters {
 test "a tenth of a risk is still a risk" {
   seconds = Curve.constant(0.0001).converted(1, 31_557_600, :half_even)
   expect seconds == Curve.constant(0.000000000003)
-  expect seconds.scaled(0.1, each(:down, :half_even)) fails _
+  expect seconds.scaled(0.1, each(:down, :half_even)) fails :scaled_to_zero(0)
   expect seconds.scaled(0.1, :up) == Curve.constant(0.000000000001)
   expect seconds.scaled(0.1, :up).expected_life() is :finite(_)
   expect seconds.scaled(0.1) fails :inexact_rate
@@ -78,7 +78,32 @@ test "a tenth of a risk is still a risk" {
 
 test "rounding can't take a tiny final rate to zero, which would make the life unbounded" {
   tiny = curve([(0, 0.000000000003), (1, 0.000000000001)])
-  expect tiny.scaled(0.5, :half_even) fails _
+  expect tiny.scaled(0.5, :half_even) fails :scaled_to_zero(1)
+}
+
+test "half of the least rate is refused only if the tie goes down" {
+  least = Curve.constant(0.000000000001)
+  expect least.scaled(0.5, each(:half_even, :half_down)) fails :scaled_to_zero(0)
+  expect least.scaled(0.5, :half_up) == least
+  expect Curve.constant(0.000000000003).scaled(0.5, :half_even) == Curve.constant(0.000000000002)
+  expect Curve.constant(0.000000000003).scaled(0.5, :down) == least
+}
+
+fn with_a_lull() -> Curve {
+  curve([(0, 0), (1, 0.5), (2, 0.000000000002), (3, 0.000000000001), (4, 0.1)])
+}
+
+test "the first stretch whose rate would round to zero is named, though it isn't the last" {
+  expect with_a_lull().scaled(0.2, :half_even) fails :scaled_to_zero(2)
+  expect with_a_lull().scaled(0.4, :half_even) fails :scaled_to_zero(3)
+  expect with_a_lull().scaled(0.6, :half_even)
+    == curve([(0, 0), (1, 0.3), (2, 0.000000000001), (4, 0.06)])
+}
+
+test "a factor of zero gives zero at every age, and a rate of zero stays zero" {
+  expect with_a_lull().scaled(0) == Curve.constant(0)
+  expect with_a_lull().scaled(0, each(Round.all)) == Curve.constant(0)
+  expect Curve.constant(0).scaled(0.1, :down) == Curve.constant(0)
 }
 
 test "a scaled rate that's too large is refused, however it's rounded" {

@@ -38,6 +38,9 @@ test "a problem says what to mend" {
   expect "{risks.Problem.not_from_zero}" == "a curve has to begin with a stretch from age 0"
   expect "{risks.Problem.inexact_rate}"
     == "a scaled rate would need more than 12 places, so choose a way to round it"
+  expect "{risks.Problem.scaled_to_zero(2)}"
+    == "the scaled rate from age 2.000000 would round to zero, "
+      + "so round up or use a longer unit of time"
   expect "{risks.Problem.age_too_large}"
     == "a breakpoint would be later than age 9223372036854.775807"
   expect "{risks.Problem.rate_too_large}" == "a rate would be more than 9223372.036854775807"
