@@ -1,10 +1,7 @@
 # Notes
 
 ## Open questions about the spec
-- **What if an age or a time watched doesn't divide evenly in a new unit,** as 1 month doesn't in
-  years? The ticket only lets rates be rounded, so it's refused, even if a way to round is named.
-  Rounding it would break rules 4, 8 and 9: it could drop a stretch, a band or time that was
-  watched. Converting the other way, from years to months, never has this problem.
+None.
 
 ## Rules that must always hold
 1. The chance of lasting starts at 1 and never rises with age, not even by a rounding error.
@@ -23,6 +20,7 @@
 12. Changing the unit never changes whether the expected life is unbounded.
 13. The total of converted causes is the sum of their converted rates.
 14. After scaling by a factor above zero, a rate is zero at exactly the ages where it was before.
+15. An age or a time watched is never rounded, even if a way to round is named.
 
 ## Other rules that a user would notice
 - The expected life is unbounded even if the chance of reaching the final, zero rate rounds to 0.

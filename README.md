@@ -124,13 +124,19 @@ fn main() {
 shorter unit: `north.converted(12, 1)` is refused, because 31 months are 2.58333… years. If neither
 unit divides the other, use one that divides both, such as quarter days for days and years.
 
+**A longer unit will do if every age and time watched still has at most 6 places in it.** When
+they're whole numbers, 10, 100 or 1,000 old units always do. So if a rate by the hour would round to
+zero, days may be refused, since 1 hour is 0.041666… days, but thousands of hours, which is
+`converted(1000, 1)`, will work. Prefer that to rounding `:up`, which can make so small a rate
+several times too high.
+
 A refusal gives the age, in the old unit, at which the stretch or band at fault begins. `name` is
 the cause's, or none for a curve by itself.
 
 | Problem | What to do |
 |-|-|
 | `:units_not_positive`, which comes before any other | Give two numbers that are at least 1 |
-| `:inexact_age(age)`, `:inexact_time(age)` | Use a unit that divides the old one evenly |
+| `:inexact_age(age)`, `:inexact_time(age)` | Use a unit that divides the old one evenly, or a longer one that leaves at most 6 places, as above |
 | `:inexact_converted_rate(name, age)` | Name a way to round |
 | `:converted_to_zero(name, age)`, of a rate above zero | Round `:up`, or use a longer unit |
 | `:converted_age_too_large(age)`, `:converted_time_too_large(age)` | Use a longer unit |
@@ -171,7 +177,7 @@ An ending on the edge between two bands belongs to the earlier one, and one at a
 
 A call that's refused fails with a `Problem`, which prints the reason. If scaling would round a risk
 away, that's `:scaled_to_zero(age)`, with the age at which the first such stretch begins. Round
-`:up`, or use a longer unit of time.
+`:up`, or use [a longer unit of time](#changing-the-unit-of-time).
 
 A tally is refused for the first record that stops before it begins or names a cause that isn't
 listed, and for a band's time or count that doesn't fit. A refused estimate gives the age at which
@@ -181,7 +187,7 @@ the band at fault begins:
 |-|-|
 | `:unwatched_band(age)`, which comes before any other | Add or pool records that cover the band, or join it to a neighbor |
 | `:inexact_estimate(name, age)` | Name a way to round |
-| `:rounded_to_zero(name, age)`, though that cause ended a life there | Round `:up`, or use a longer unit of time |
+| `:rounded_to_zero(name, age)`, though that cause ended a life there | Round `:up`, or use [a longer unit of time](#changing-the-unit-of-time) |
 | `:estimate_too_large(age)`, of one rate or of the total | Widen the band, or use a shorter unit of time |
 
 ## Numbers
@@ -289,7 +295,7 @@ call takes under a second.
 - Which problem an estimate reports, if every band was watched and it has several.
 - Which problem a change of unit reports, if it has several, and that only the ratio decides it.
 - That a change of unit without rounding is undone by the opposite one.
-- The words of each problem.
+- The words of each problem, and that the longer units which a refusal suggests do work.
 - That no call's time grows much faster than its input, for one cause or half a million, and for
   one band or a million.
 

@@ -96,8 +96,8 @@ pub Problem is Shown {
         "the total rate in the band from age {from} would be more than {max_rate}, "
           + "so widen the band or use a shorter unit of time"
       :units_not_positive => "the numbers of old and new units both have to be at least 1"
-      :inexact_age(age) => "age {age} would need more than 6 places, and ages are never rounded, "
-        + "so use a unit of time that divides the old one evenly"
+      :inexact_age(age) =>
+        "age {age} would need more than 6 places, and ages are never rounded, so use {exact_unit}"
       :converted_age_too_large(age) =>
         "age {age} would be more than {max_age}, so use a longer unit of time"
       :inexact_converted_rate(name, from) =>
@@ -108,7 +108,7 @@ pub Problem is Shown {
         "{which_rate(name, from)} would be more than {max_rate}, so use a shorter unit of time"
       :inexact_time(from) =>
         "the time watched in the band from age {from} would need more than 6 places, and times are "
-          + "never rounded, so use a unit of time that divides the old one evenly"
+          + "never rounded, so use {exact_unit}"
       :converted_time_too_large(from) =>
         "the time watched in the band from age {from} would be more than {max_age}, "
           + "so use a longer unit of time"
@@ -117,6 +117,11 @@ pub Problem is Shown {
     }
   }
 }
+
+// Other refusals ask for a longer unit, so this can't offer only shorter ones.
+const exact_unit = "a unit of time that divides the old one evenly, "
+  + "or a longer one in which every age and time still has at most 6 places, "
+  + "such as 10, 100 or 1,000 old units if they're whole numbers"
 
 fn which_rate(cause: Text?, from: Age) -> Text {
   name = cause else return "the rate from age {from}"

@@ -107,7 +107,9 @@ test "a refusal to convert a curve says what to do" {
     == "the numbers of old and new units both have to be at least 1"
   expect "{Problem.inexact_age(1)}"
     == "age 1.000000 would need more than 6 places, and ages are never rounded, "
-      + "so use a unit of time that divides the old one evenly"
+      + "so use a unit of time that divides the old one evenly, "
+      + "or a longer one in which every age and time still has at most 6 places, "
+      + "such as 10, 100 or 1,000 old units if they're whole numbers"
   expect "{Problem.converted_age_too_large(5)}"
     == "age 5.000000 would be more than 9223372036854.775807, so use a longer unit of time"
   expect "{Problem.inexact_converted_rate(none, 5)}"
@@ -227,7 +229,9 @@ test "a band's start or time that's too large is refused" {
 test "a refusal to convert a tally says what to do" {
   expect "{Problem.inexact_time(12)}"
     == "the time watched in the band from age 12.000000 would need more than 6 places, "
-      + "and times are never rounded, so use a unit of time that divides the old one evenly"
+      + "and times are never rounded, so use a unit of time that divides the old one evenly, "
+      + "or a longer one in which every age and time still has at most 6 places, "
+      + "such as 10, 100 or 1,000 old units if they're whole numbers"
   expect "{Problem.converted_time_too_large(12)}"
     == "the time watched in the band from age 12.000000 would be more than 9223372036854.775807, "
       + "so use a longer unit of time"
