@@ -32,7 +32,7 @@ fn try_every_call(sizes: [Int]) {
   _ = tasks.isolated(limits, () => causes.converted(7, 7, :half_even))
   _ = tasks.isolated(limits, () => total.converted(1, 12, :up))
   _ = tasks.isolated(limits, () => total.plus(total.delayed(0.5)))
-  _ = tasks.isolated(limits, () => total.scaled(0.5, :half_even))
+  _ = tasks.isolated(limits, () => total.scaled(0.5, :half_up))
   _ = tasks.isolated(limits, () => total.spliced(middle, total.scaled(2)))
   _ = tasks.isolated(limits, () => (total.expected_life(), total.expected_remaining_life(middle)))
   _ = tasks.isolated(limits, () => total.stretches.map(stretch => {
