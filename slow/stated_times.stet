@@ -1,10 +1,11 @@
-// Holds calls to the second that README.md gives for a million stretches. That needs a machine
+// Holds every call to the second that README.md gives for a million stretches. That needs a machine
 // which is doing nothing else, so the gate doesn't run it. Run it by hand:
 //
 //     stet build slow/stated_times.stet -o tmp/stated_times && tmp/stated_times
 import random
-import risks { Age, Cause, Causes, Curve, Rate, SignedAge, SignedRate, Stretch }
+import risks { Age, Cause, Curve, Rate, SignedAge, SignedRate, Stretch }
 import tasks
+import /test/calls { try_every_call }
 
 const limits = tasks.Limits { cpu: :total(1s) }
 
@@ -29,11 +30,23 @@ fn drawn_causes(
   list
 }
 
+fn try_sizes(edit rng: random.Rng, sizes: [Int], top_length: Age, top_rate: Rate) {
+  Console.print("{sizes.size} causes, with lengths up to {top_length} and rates up to {top_rate}")
+  try_every_call(drawn_causes(edit rng, sizes, top_length, top_rate), limits)
+}
+
 fn main() {
   var rng = random.new(1)
-  for count in [1000, 30_000] {
-    Console.print("{count} causes")
-    causes = Causes.of(drawn_causes(edit rng, List.filled(count, 1_000_000 / count), 1, 0.0000001))
-    _ = tasks.isolated(limits, () => causes.shares())
+  counts = [1, 30, 1000, 30_000, 200_000, 333_333, 500_000, 1_000_000]
+  even = counts.map(count => List.filled(count, 1_000_000 / count))
+  lopsided = [500_000] + List.filled(500_000, 1)
+  for sizes in even + [lopsided] {
+    try_sizes(edit rng, sizes, 1, 0.0000001)
+
+    // These have any number of digits, short of what would make an age or the total too large.
+    for _ in 0..4 {
+      top_length = SignedAge.units(10.pow(rng.below(12)))
+      try_sizes(edit rng, sizes, top_length, SignedRate.units(10.pow(rng.below(13))))
+    }
   }
 }

@@ -1,7 +1,8 @@
 // No call's time may grow much faster than its input. This shares a million stretches among few
 // causes or many, evenly or not, and gives each call a limit that a quadratic step would break.
-import risks { Cause, Causes, Curve, SignedAge, SignedRate, Stretch }
+import risks { Cause, Curve, SignedAge, SignedRate, Stretch }
 import tasks
+import ./calls { try_every_call }
 
 // Each call needs about half a second at most, so this leaves room for a slow machine.
 const limits = tasks.Limits { cpu: :total(6s) }
@@ -19,32 +20,14 @@ fn causes_with(sizes: [Int]) -> List<Cause> {
   })
 }
 
-fn try_every_call(sizes: [Int]) {
+fn try_sizes(sizes: [Int]) {
   Console.print("{sizes.size} causes, the first of {sizes[0]} stretches")
-  list = tasks.isolated(limits, () => causes_with(sizes))
-  causes = tasks.isolated(limits, () => Causes.of(list))
-  total = causes.total
-  middle = total.stretches[total.stretches.size / 2].from
-
-  _ = tasks.isolated(limits, () => causes.shares())
-  _ = tasks.isolated(limits, () => causes.shares(before: middle))
-  _ = tasks.isolated(limits, () => causes.given_lasted(middle))
-  _ = tasks.isolated(limits, () => causes.converted(7, 7, :half_even))
-  _ = tasks.isolated(limits, () => total.converted(1, 12, :up))
-  _ = tasks.isolated(limits, () => total.plus(total.delayed(0.5)))
-  _ = tasks.isolated(limits, () => total.scaled(0.5, :half_up))
-  _ = tasks.isolated(limits, () => total.spliced(middle, total.scaled(2)))
-  _ = tasks.isolated(limits, () => (total.expected_life(), total.expected_remaining_life(middle)))
-  _ = tasks.isolated(limits, () => total.stretches.map(stretch => {
-    (total.rate_at(stretch.from), total.chance_of_lasting(stretch.from))
-  }))
+  try_every_call(tasks.isolated(limits, () => causes_with(sizes)), limits)
 }
 
 fn main() {
-  for count in [1, 30, 1000, 30_000, 500_000] {
-    try_every_call(List.filled(count, 1_000_000 / count))
-  }
+  for count in [1, 30, 1000, 30_000, 500_000] { try_sizes(List.filled(count, 1_000_000 / count)) }
 
   // One cause changes its rate all the time, and the others never do.
-  try_every_call([500_000] + List.filled(500_000, 1))
+  try_sizes([500_000] + List.filled(500_000, 1))
 }
