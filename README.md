@@ -211,7 +211,8 @@ the band at fault begins:
 `rate_at` and `chance_of_lasting` are binary searches, and the other calls on a curve or two take
 linear time. `Curve.sum`, `Causes.of`, `causes.converted` and `shares` take n log n, for n stretches
 in all. With a million stretches, each call takes under a second, however they're shared among the
-causes.
+causes. That's in an optimized build, on a server core with nothing else to do. The slowest is
+`shares` for many causes with unrelated breakpoints, at 0.3 to 0.8 seconds.
 
 `Tally.of` makes a few binary searches of the bands for each record, and no call's time grows as
 records times bands, or as causes times bands. With a million records in ten thousand bands, each
@@ -298,6 +299,8 @@ call takes under a second.
 - The words of each problem, and that the longer units which a refusal suggests do work.
 - That no call's time grows much faster than its input, for one cause or half a million, and for
   one band or a million.
+- That each call takes under a second for a million stretches. That needs a quiet machine, so
+  [the script](slow/stated_times.stet) is run by hand.
 
 ## What's checked at run time
 

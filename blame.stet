@@ -75,6 +75,10 @@ fn Spans.chance_of_ending_by(self, cause: Curve) -> F64 {
   spec is_absent = every start in @starts { rate_in(cause.stretches, start) == 0 }
   claim if is_absent { result == 0.0 }
 
+  // With many spans, most of the time goes in waiting for memory. Searches that follow one another
+  // can wait together, so they're all made before the sums.
+  untils = List.filled_by(cause.stretches.size, index => @count_before(cause.end_of(index)))
+
   var chance = math.ExactSum.new(), first = 0
   for index, stretch in cause.stretches {
     invariant if is_absent { identical(chance, math.ExactSum.new()) }
@@ -84,17 +88,22 @@ fn Spans.chance_of_ending_by(self, cause: Curve) -> F64 {
       or index == cause.stretches.size
       or cause.stretches[index].from <= @starts[first]
 
-    end = cause.end_of(index)
-    count = @starts[first..].partition_point(start => is_before(start, end))
-    if stretch.rate > 0 and count > 0 {
+    until = untils[index]
+    if stretch.rate > 0 and first < until {
       prove covers(cause.stretches, index, @starts[first])
-      chance.add(F64(stretch.rate) * @times.sum(first, first + count))
+      chance.add(F64(stretch.rate) * @times.sum(first, until))
     }
 
-    first += count
+    first = until
   }
 
   chance.value()
+}
+
+// How many spans begin before an end. Searching only those that are left would be slower, since a
+// search of them all always begins at the same few places, which stay in the cache.
+fn Spans.count_before(self, end: Age?) -> Int {
+  @starts.partition_point(start => is_before(start, end))
 }
 
 // Whether a curve's rate is zero at every age, or at every age before the one that's given.
