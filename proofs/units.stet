@@ -71,6 +71,8 @@ proof fn same_area(
 
     new_length = max(new_age.units - after[last].from.units, 0)
     length = max(age.units - before[last].from.units, 0)
+
+    // A length converts just as an age does.
     prove new_length * change.old_units == length * change.new_units
 
     // The ratio cancels in a rate times a length.
