@@ -19,7 +19,8 @@ None.
     nothing.
 12. Changing the unit never changes whether the expected life is unbounded.
 13. The total of converted causes is the sum of their converted rates.
-14. After scaling by a factor above zero, a rate is zero at exactly the ages where it was before.
+14. After scaling by a factor above zero, a rate is zero at exactly the ages where it was zero
+    before.
 15. An age or a time watched is never rounded, even if a way to round is named.
 
 ## Other rules that a user would notice

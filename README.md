@@ -151,7 +151,7 @@ None of them changes the curve or the tally that it's called on.
 | `Curve.of(stretches)` | A curve. The stretches have to begin at age 0, and be in order |
 | `Curve.constant(rate)` | The same rate at every age |
 | `a.plus(b)`, `Curve.sum(curves)` | The risks together |
-| `a.scaled(factor)` | Every rate times the factor. A product that needs rounding is refused, unless you say how, as in `a.scaled(0.35, :half_even)`. So is one above zero that would round to zero |
+| `a.scaled(factor)` | Every rate times the factor. A product that needs rounding is refused, unless you say how, as in `a.scaled(0.35, :half_even)`. One above zero that would round to zero is always refused |
 | `a.delayed(time)` | No risk for that long, and then `a` from its start |
 | `a.spliced(age, b)` | `a` before that age, and `b` from it on. To start `b` afresh there, pass `b.delayed(age)` |
 | `a.given_lasted(age)` | What's ahead of something that has lasted to that age, which becomes age 0 |
@@ -230,8 +230,9 @@ call takes under a second.
 - Scaling with rounding gives the exact product at every age, rounded in the way that you name,
   which is off by less than 1e-12. It's refused exactly when a rounded rate is too large, or a
   product above zero would round to zero.
-- After scaling by a factor above zero, a rate is zero at exactly the ages where it was before, so
-  the expected life is unbounded only if it was before. A factor of zero gives zero at every age.
+- After scaling by a factor above zero, a rate is zero at exactly the ages where it was zero
+  before, so whether the expected life is unbounded doesn't change. A factor of zero gives zero at
+  every age.
 - Curves add up to the same curve in any order or grouping. If one order is refused, all are.
 - Curves with the same rate at every age have the same breakpoints, and are `==`.
 - The expected life is unbounded exactly when the final rate is zero.
