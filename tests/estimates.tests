@@ -18,6 +18,25 @@ test "a cause's rate in a band is its endings there, divided by the time watched
   expect shares["wear"].to_fixed(4) == "0.7788" and shares["surge"].to_fixed(4) == "0.2212"
 }
 
+test "an ending on an edge counts in the earlier band, though the rate there is the later one's" {
+  tally = pump_tally([ended(0, 2, "wear"), ended(0, 4, "surge")])
+  expect tally.times == [4, 2]
+
+  pump = tally.estimated()
+  expect pump.list == [
+    Cause { name: "wear", curve: curve([(0, 0.25), (2, 0)]) },
+    Cause { name: "surge", curve: curve([(0, 0), (2, 0.5)]) },
+  ]
+
+  expect pump.total.rate_at(2) == 0.5
+  expect pump.shares(before: 2) == Map.of_pairs([("wear", 1.0), ("surge", 0.0)])
+
+  :finite(life) = pump.total.expected_life() else panic("the life is unbounded")
+  shares = pump.shares() else panic("nothing ends")
+  expect shares["wear"].to_fixed(4) == "0.3935" and shares["surge"].to_fixed(4) == "0.6065"
+  expect life.to_fixed(4) == "2.7869"
+}
+
 test "a cause that ended no life is listed, and a last band with no endings never ends one" {
   subscriber = studies.subscriber_tally().estimated()
   expect subscriber.list == [
