@@ -180,15 +180,13 @@ fn UnitChange.rate(self, stretch: Stretch, name: Str?, rounding: Round?) -> Rate
   claim if fails problem { @stretch_has_problem(stretch, name, problem, rounding) }
 
   from = stretch.from
-  product = i128(stretch.rate.units) * @old_units
-  rounded_units = product.div_round(@new_units, rounding else :down) else never
-  units = Int.of(rounded_units) else fail :converted_rate_too_large(name, from)
-  if rounding is none and product % @new_units != 0 { fail :inexact_converted_rate(name, from) }
-
-  // A rate of zero would take a risk away, and could make the expected life unbounded.
-  if units == 0 and stretch.rate > 0 { fail :converted_to_zero(name, from) }
-
-  SignedRate.units(units)
+  divide_to_rate(i128(stretch.rate.units) * @old_units, @new_units, rounding) catch flaw {
+    match flaw {
+      :too_large => fail :converted_rate_too_large(name, from)
+      :inexact => fail :inexact_converted_rate(name, from)
+      :rounds_to_zero => fail :converted_to_zero(name, from)
+    }
+  }
 }
 
 // The claims are written in terms of these definitions.
@@ -240,14 +238,8 @@ spec fn UnitChange.age_fits(self, age: Age) -> Bool {
 
 spec fn UnitChange.converts_age(self, age: Age) -> Bool { @age_is_exact(age) and @age_fits(age) }
 
-spec fn UnitChange.rate_is_exact(self, rate: Rate) -> Bool {
-  rate.units * @old_units % @new_units == 0
-}
-
 spec fn UnitChange.converts_rate(self, rate: Rate, rounding: Round?) -> Bool {
-  (rounding is not none or @rate_is_exact(rate))
-    and @new_rate(rate, rounding) <= max_rate.units
-    and (@new_rate(rate, rounding) > 0 or rate == 0)
+  divides_to_rate(rate.units * @old_units, @new_units, rounding)
 }
 
 spec fn UnitChange.converts_curve(self, curve: Curve, rounding: Round?) -> Bool {
@@ -274,6 +266,10 @@ spec fn UnitChange.band_has_problem(self, start: Age, time: Age, problem: Proble
   }
 }
 
+spec fn UnitChange.rate_has_flaw(self, rate: Rate, rounding: Round?, flaw: RateFlaw) -> Bool {
+  has_flaw(rate.units * @old_units, @new_units, rounding, flaw)
+}
+
 spec fn UnitChange.stretch_has_problem(
   self,
   stretch: Stretch,
@@ -284,11 +280,11 @@ spec fn UnitChange.stretch_has_problem(
   Stretch { from, rate } = stretch
   match problem {
     :inexact_converted_rate(cause, at) =>
-      cause == name and at == from and rounding is none and not @rate_is_exact(rate)
+      cause == name and at == from and @rate_has_flaw(rate, rounding, :inexact)
     :converted_to_zero(cause, at) =>
-      cause == name and at == from and rate > 0 and @new_rate(rate, rounding) == 0
+      cause == name and at == from and @rate_has_flaw(rate, rounding, :rounds_to_zero)
     :converted_rate_too_large(cause, at) =>
-      cause == name and at == from and @new_rate(rate, rounding) > max_rate.units
+      cause == name and at == from and @rate_has_flaw(rate, rounding, :too_large)
     else => @age_has_problem(from, problem)
   }
 }

@@ -139,18 +139,14 @@ fn Tally.estimated_rate(self, name: Str, band: Int, rounding: Round?) -> Rate fa
   claim if fails problem { @has_problem(band, problem, rounding) }
 
   from = @starts[band]
-  time = @times[band].units
-  endings = @ended_by[name].in_band(band)
-
-  dividend = i128(endings) * units_in_one_ending
-  rounded_units = dividend.div_round(time, rounding else :down) else never
-  units = Int.of(rounded_units) else fail :estimate_too_large(from)
-  if rounding is none and dividend % time != 0 { fail :inexact_estimate(name, from) }
-
-  // A rate of zero would say that the cause can't strike where it did.
-  if units == 0 and endings > 0 { fail :rounded_to_zero(name, from) }
-
-  SignedRate.units(units)
+  dividend = i128(@ended_by[name].in_band(band)) * units_in_one_ending
+  divide_to_rate(dividend, @times[band].units, rounding) catch flaw {
+    match flaw {
+      :too_large => fail :estimate_too_large(from)
+      :inexact => fail :inexact_estimate(name, from)
+      :rounds_to_zero => fail :rounded_to_zero(name, from)
+    }
+  }
 }
 
 // A rate's units times an age's units, for one ending.
@@ -166,23 +162,6 @@ pub spec fn quotient(endings: Int, time: Age, rounding: Round?) -> Int {
   divided(endings * 1_000_000_000_000_000_000, time.units, rounding)
 }
 
-// The exact quotient, rounded once.
-spec fn divided(dividend: Int, divisor: Int, rounding: Round?) -> Int {
-  require divisor > 0
-
-  below = dividend / divisor
-  rest = dividend % divisor
-  goes_up = match rounding else :down {
-    :down | :floor => false
-    :up | :ceiling => rest > 0
-    :half_down => 2 * rest > divisor
-    :half_up => 2 * rest >= divisor
-    :half_even => 2 * rest > divisor or (2 * rest == divisor and below % 2 == 1)
-  }
-
-  if goes_up { below + 1 } else { below }
-}
-
 // However it's rounded, an estimate is off by less than one in its last place.
 pub proof fn estimate_is_close(endings: Count, time: Age, rounding: Round?) {
   require time > 0
@@ -190,11 +169,9 @@ pub proof fn estimate_is_close(endings: Count, time: Age, rounding: Round?) {
     < time.units
 }
 
-// A quotient has to be exact unless a way to round is named, and mustn't hide an ending.
+// Whether some endings over a time make a rate.
 pub spec fn is_acceptable(endings: Int, time: Age, rounding: Round?) -> Bool {
-  rate = quotient(endings, time, rounding)
-  (rounding is not none or rate * time.units == endings * 1_000_000_000_000_000_000)
-    and (rate > 0 or endings == 0)
+  time > 0 and divides_to_rate(endings * 1_000_000_000_000_000_000, time.units, rounding)
 }
 
 pub spec fn Tally.quotient_in(self, band: Int, name: Str, rounding: Round?) -> Int {
@@ -227,16 +204,25 @@ pub spec fn Tally.has_problem(self, band: Int, problem: Problem, rounding: Round
   0 <= band < @starts.size and match problem {
     :unwatched_band(from) =>
       from == @starts[band] and @times[band] == 0 and not @times[..band].has(0)
-    :inexact_estimate(name, from) => from == @starts[band]
-      and @names.has(name)
-      and rounding is none
-      and not is_acceptable(@count(name, band), @times[band], rounding)
-    :rounded_to_zero(name, from) => from == @starts[band]
-      and @names.has(name)
-      and rounding is not none
-      and not is_acceptable(@count(name, band), @times[band], rounding)
+    :inexact_estimate(name, from) =>
+      from == @starts[band] and @estimate_has_flaw(band, name, rounding, :inexact)
+    :rounded_to_zero(name, from) =>
+      from == @starts[band] and @estimate_has_flaw(band, name, rounding, :rounds_to_zero)
     :estimate_too_large(from) =>
       from == @starts[band] and @total_in(band, @names, rounding) > max_rate.units
     else => false
   }
+}
+
+spec fn Tally.estimate_has_flaw(
+  self,
+  band: Int,
+  name: Str,
+  rounding: Round?,
+  flaw: RateFlaw,
+) -> Bool {
+  time = @times.get(band) else 0
+  @names.has(name)
+    and time > 0
+    and has_flaw(@count(name, band) * 1_000_000_000_000_000_000, time.units, rounding, flaw)
 }

@@ -6,7 +6,8 @@ pub module
 
 must only panic explicitly
 
-part combining, shifting, lifetime, causes, blame, records, tallying, estimating, converting
+part rounding, combining, shifting, lifetime, causes, blame
+part records, tallying, estimating, converting
 part proofs/stretches, proofs/hazards, proofs/times, proofs/estimates, proofs/tallies, proofs/units
 
 import math
