@@ -67,26 +67,18 @@ pub fn Curve.sum(curves: [Curve]) -> Curve fails Problem {
 // Multiplies every rate by a factor. If a product needs more places than a rate has, that's
 // refused, unless you say how to round it. One that's above zero is never rounded to zero.
 pub fn Curve.scaled(self, factor: Factor, rounding: Round? = none) -> Curve fails Problem {
-  claim if rounding is none {
-    succeeds == every stretch in @stretches { scales_exactly(stretch.rate, factor) }
-  }
+  spec first_at_fault =
+    @stretches.first_where(stretch => not scales(stretch.rate, factor, rounding))
 
-  claim if succeeds and rounding is none {
+  claim succeeds == (first_at_fault is none)
+  claim if succeeds {
     every age: Age {
-      is_product(rate_in(result.stretches, age), rate_in(@stretches, age), factor)
+      is_scaled(rate_in(result.stretches, age), rate_in(@stretches, age), factor, rounding)
     }
   }
 
-  claim if rounding is some(mode) {
-    succeeds == every stretch in @stretches {
-      rounded(stretch.rate, factor, mode) <= max_rate and not vanishes(stretch.rate, factor, mode)
-    }
-  }
-
-  claim if succeeds and rounding is some(mode) {
-    every age: Age {
-      rate_in(result.stretches, age) == rounded(rate_in(@stretches, age), factor, mode)
-    }
+  claim if fails problem {
+    first_at_fault is some(stretch) and has_scaling_problem(stretch, factor, problem, rounding)
   }
 
   // Only a factor of zero takes a risk away, and no factor makes one.
@@ -99,106 +91,72 @@ pub fn Curve.scaled(self, factor: Factor, rounding: Round? = none) -> Curve fail
   // So no other factor changes whether the expected life is unbounded.
   claim if succeeds and factor > 0 { (result.final_rate() == 0) == (@final_rate() == 0) }
 
-  claim if fails {
-    fails :rate_too_large
-      or if rounding is none { fails :inexact_rate } else { fails :scaled_to_zero(_) }
-  }
-
-  // A refusal names a problem that one of the rates has.
-  claim if fails :rate_too_large {
-    any stretch in @stretches {
-      rounded(stretch.rate, factor, rounding else :down) > max_rate
-    }
-  }
-
-  claim if fails :scaled_to_zero(from) and rounding is some(mode) {
-    @stretches.first_where(stretch => vanishes(stretch.rate, factor, mode))?.from == from
-  }
-
-  claim if fails :inexact_rate {
-    any stretch in @stretches {
-      rounded(stretch.rate, factor, :down) != rounded(stretch.rate, factor, :up)
-    }
-  }
-
-  var products = List<Stretch>()
-  for index, stretch in @stretches {
-    invariant every done in 0..index { products[done].from == @stretches[done].from }
-    invariant rounding is not none or every done in 0..index {
-      is_product(products[done].rate, @stretches[done].rate, factor)
-    }
-
-    invariant rounding is not some(mode) or every done in 0..index {
-      products[done].rate == rounded(@stretches[done].rate, factor, mode)
-        and not vanishes(@stretches[done].rate, factor, mode)
-    }
-
-    rate = scaled_rate(stretch.rate, factor, rounding)
-    if rate == 0 and stretch.rate > 0 and factor > 0 { fail :scaled_to_zero(stretch.from) }
-    products.push(Stretch { ..stretch, rate })
-  }
-
+  products =
+    @stretches.map(stretch => Stretch { ..stretch, rate: scaled_rate(stretch, factor, rounding) })
   prove every age: Age { covers(products, @index_at(age), age) }
   joined(products)
 }
 
-fn scaled_rate(rate: Rate, factor: Factor, rounding: Round?) -> Rate fails Problem {
-  claim if rounding is none { succeeds == scales_exactly(rate, factor) }
-  claim if succeeds and rounding is none { is_product(result, rate, factor) }
-  claim if rounding is some(mode) { succeeds == (rounded(rate, factor, mode) <= max_rate) }
-  claim if succeeds and rounding is some(mode) { result == rounded(rate, factor, mode) }
-  claim if fails {
-    fails :rate_too_large or (rounding is none and fails :inexact_rate)
+fn scaled_rate(stretch: Stretch, factor: Factor, rounding: Round?) -> Rate fails Problem {
+  claim succeeds == scales(stretch.rate, factor, rounding)
+  claim if succeeds { is_scaled(result, stretch.rate, factor, rounding) }
+  claim if fails problem { has_scaling_problem(stretch, factor, problem, rounding) }
+
+  divide_to_rate(i128(stretch.rate.units) * factor.units, units_in_one, rounding) catch flaw {
+    match flaw {
+      :too_large => fail :rate_too_large
+      :inexact => fail :inexact_rate
+      :rounds_to_zero => fail :scaled_to_zero(stretch.from)
+    }
   }
-
-  if rounding is some(mode) { return rate.mul(factor, mode) else fail :rate_too_large }
-
-  product = i128(rate.units) * factor.units
-  units = Int.of(product / units_in_one) else fail :rate_too_large
-  if product % units_in_one != 0 { fail :inexact_rate }
-  SignedRate.units(units)
 }
 
 const units_in_one = SignedFactor(1).units
 
-// Whether `product` is exactly `rate` times `factor`.
-pub spec fn is_product(product: SignedRate, rate: SignedRate, factor: Factor) -> Bool {
-  product.units * 1_000_000_000_000 == rate.units * factor.units
+// The claims are written in terms of these definitions.
+
+// Whether a rate times a factor makes a rate.
+pub spec fn scales(rate: SignedRate, factor: Factor, rounding: Round?) -> Bool {
+  divides_to_rate(rate.units * factor.units, 1_000_000_000_000, rounding)
 }
 
-// Whether a Rate can hold the exact product.
-pub spec fn scales_exactly(rate: Rate, factor: Factor) -> Bool {
-  product = rate.units * factor.units
-  product % 1_000_000_000_000 == 0 and product / 1_000_000_000_000 <= max_rate.units
-}
-
-// A rate times a factor, rounded to 12 places. It may be more than a Rate can hold.
-pub spec fn rounded(rate: SignedRate, factor: Factor, rounding: Round) -> SignedRate {
-  below = rate.units * factor.units / 1_000_000_000_000
-  rest = rate.units * factor.units % 1_000_000_000_000
-  half = 500_000_000_000
-  goes_up = match rounding {
-    :down | :floor => false
-    :up | :ceiling => rest > 0
-    :half_down => rest > half
-    :half_up => rest >= half
-    :half_even => rest > half or (rest == half and below % 2 == 1)
+// Whether `after` is `before` times a factor: exactly, or rounded once in the way that's named.
+pub spec fn is_scaled(
+  after: SignedRate,
+  before: SignedRate,
+  factor: Factor,
+  rounding: Round?,
+) -> Bool {
+  product = before.units * factor.units
+  if rounding is none {
+    after.units * 1_000_000_000_000 == product
+  } else {
+    after.units == divided(product, 1_000_000_000_000, rounding)
   }
-
-  SignedRate.units(if goes_up { below + 1 } else { below })
-}
-
-// Whether a product is above zero, but rounds to zero.
-pub spec fn vanishes(rate: Rate, factor: Factor, rounding: Round) -> Bool {
-  rate > 0 and factor > 0 and rounded(rate, factor, rounding) == 0
 }
 
 // However it's rounded, a rate is off by less than one in its last place. So a product that needs
 // no rounding gets none.
-pub proof fn rounding_is_slight(rate: Rate, factor: Factor, rounding: Round) {
-  claim (
-    rounded(rate, factor, rounding).units * 1_000_000_000_000 - rate.units * factor.units
-  ).abs() < 1_000_000_000_000
+pub proof fn rounding_is_slight(after: SignedRate, before: Rate, factor: Factor, rounding: Round?) {
+  require is_scaled(after, before, factor, rounding)
+  claim (after.units * 1_000_000_000_000 - before.units * factor.units).abs() < 1_000_000_000_000
+}
+
+// Whether a refusal to scale is true of a stretch.
+spec fn has_scaling_problem(
+  stretch: Stretch,
+  factor: Factor,
+  problem: Problem,
+  rounding: Round?,
+) -> Bool {
+  product = stretch.rate.units * factor.units
+  match problem {
+    :rate_too_large => has_flaw(product, 1_000_000_000_000, rounding, :too_large)
+    :inexact_rate => has_flaw(product, 1_000_000_000_000, rounding, :inexact)
+    :scaled_to_zero(from) =>
+      from == stretch.from and has_flaw(product, 1_000_000_000_000, rounding, :rounds_to_zero)
+    else => false
+  }
 }
 
 pub spec fn total_rate(curves: [Curve], age: SignedAge) -> SignedRate {

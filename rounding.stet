@@ -5,21 +5,57 @@ part of risks
 // Why a quotient can't be a rate. Each caller turns this into a `Problem` of its own.
 type RateFlaw = too_large | inexact | rounds_to_zero
 
+// Any product of two Ints that aren't negative.
+type Dividend = i128 where 0 <= it <= 1 << 126
+
 // Divides to get a rate's 10^-12ths. That has to come out exactly, unless a way to round is named.
-fn divide_to_rate(dividend: i128, divisor: Int, rounding: Round?) -> Rate fails RateFlaw {
-  proved require dividend >= 0, divisor > 0
+// This and its helpers are inline, so that scaling divides by a constant, which is much faster.
+inline fn divide_to_rate(dividend: Dividend, divisor: Int, rounding: Round?) -> Rate
+    fails RateFlaw {
+  proved require divisor > 0
   claim succeeds == divides_to_rate(dividend, divisor, rounding)
   claim if succeeds { result.units == divided(dividend, divisor, rounding) }
   claim if fails flaw { has_flaw(dividend, divisor, rounding, flaw) }
 
-  rounded = dividend.div_round(divisor, rounding else :down) else never
-  units = Int.of(rounded) else fail :too_large
-  if rounding is none and dividend % divisor != 0 { fail :inexact }
+  mode = rounding else return SignedRate.units(divide_exactly(dividend, divisor))
+  units = Int.of(divide_and_round(dividend, divisor, mode)) else fail :too_large
 
   // A rate of zero would take a risk away, and could make the expected life unbounded.
   if units == 0 and dividend > 0 { fail :rounds_to_zero }
 
   SignedRate.units(units)
+}
+
+inline fn divide_exactly(dividend: Dividend, divisor: Int) -> Int fails RateFlaw {
+  proved require divisor > 0
+
+  whole = Int.of(dividend / divisor) else fail :too_large
+  if dividend % divisor != 0 { fail :inexact }
+  whole
+}
+
+// `div_round` gives the same, but would make scaling up to twice as slow.
+inline fn divide_and_round(dividend: Dividend, divisor: Int, mode: Round) -> i128 {
+  proved require divisor > 0
+  claim result == divided(dividend, divisor, mode)
+
+  // Adding this much carries just the remainders that go up.
+  nudge = match mode {
+    :down | :floor => 0
+    :up | :ceiling => divisor - 1
+    :half_down => (divisor - 1) / 2
+    :half_up | :half_even => divisor / 2
+  }
+
+  nudged = dividend + nudge
+  rounded = nudged / divisor
+
+  // A tie has just been carried up, so take it back if that made it odd.
+  if mode == :half_even and divisor % 2 == 0 and nudged % divisor == 0 {
+    rounded - rounded % 2
+  } else {
+    rounded
+  }
 }
 
 // The claims are written in terms of these definitions.
