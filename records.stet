@@ -90,12 +90,7 @@ fn plus_time(time: Age, lives: i128, length: Age) -> Age fails Problem {
 
 // The claims are written in terms of these definitions.
 
-// The first band begins at age 0, and each other one after all those before it.
-pub spec fn are_bands(starts: [Age]) -> Bool {
-  starts.size > 0 and starts[0] == 0 and every later in 0..starts.size {
-    every index in 0..later { starts[index] < starts[later] }
-  }
-}
+pub spec fn are_bands(starts: [Age]) -> Bool { starts_rise_from_zero(starts, start => start) }
 
 // Where a band begins and ends. No record goes past `max_age`, so that will do for forever.
 pub spec fn band_start(starts: [Age], band: Int) -> Age { starts.get(band) else max_age }

@@ -6,7 +6,7 @@ pub module
 
 must only panic explicitly
 
-part rounding, combining, shifting, lifetime, causes, blame
+part starts, rounding, combining, shifting, lifetime, causes, blame
 part records, tallying, estimating, converting
 part proofs/stretches, proofs/hazards, proofs/times, proofs/estimates, proofs/tallies, proofs/units
 
@@ -143,23 +143,21 @@ pub Curve is Equal
 // Makes a curve from its stretches, and joins neighbors that have the same rate.
 pub fn Curve.of(stretches: [Stretch]) -> Curve fails Problem {
   claim succeeds == is_in_order(stretches)
-  claim (fails :not_from_zero) == (stretches.is_empty() or stretches[0].from != 0)
+  claim (fails :not_from_zero) == not is_from_zero(stretches, stretch => stretch.from)
   claim if fails { fails :not_from_zero or fails :out_of_order(_) }
   claim if fails :out_of_order(index) {
-    0 < index < stretches.size
-      and is_in_order(stretches[..index])
-      and stretches[index].from <= stretches[index - 1].from
+    is_first_out_of_order(stretches, stretch => stretch.from, index)
   }
 
   claim if succeeds {
     every age: Age { rate_in(result.stretches, age) == rate_in(stretches, age) }
   }
 
-  // Assuming no risk before the first stretch would hide a missing row, and sorting would hide
-  // lengths that were given in place of ages.
-  if stretches.is_empty() or stretches[0].from != 0 { fail :not_from_zero }
-  for index in 1..stretches.size {
-    if stretches[index].from <= stretches[index - 1].from { fail :out_of_order(index) }
+  check_starts(stretches, stretch => stretch.from) catch flaw {
+    match flaw {
+      :not_from_zero => fail :not_from_zero
+      :out_of_order(index) => fail :out_of_order(index)
+    }
   }
 
   joined(stretches)
@@ -233,11 +231,8 @@ pub spec fn rate_in(stretches: [Stretch], age: SignedAge) -> SignedRate {
   if last.from <= age { last.rate } else { rate_in(stretches[..stretches.size - 1], age) }
 }
 
-// The first stretch begins at age 0, and each other one after all those before it.
 pub spec fn is_in_order(stretches: [Stretch]) -> Bool {
-  stretches.size > 0 and stretches[0].from == 0 and every later in 0..stretches.size {
-    every index in 0..later { stretches[index].from < stretches[later].from }
-  }
+  starts_rise_from_zero(stretches, stretch => stretch.from)
 }
 
 spec fn has_no_repeats(stretches: [Stretch]) -> Bool {

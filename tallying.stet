@@ -43,8 +43,8 @@ pub fn Tally.of(names: [Text], starts: [Age], records: [Record]) -> Tally fails 
     == (is_well_formed and times_fit(starts, records) and not counts_fit(names, starts, records))
 
   claim if fails :repeated_cause(name) { is_repeated(names, name) }
-  claim if fails :bands_not_from_zero { starts.is_empty() or starts[0] != 0 }
-  claim if fails :band_out_of_order(index) { is_first_out_of_order(starts, index) }
+  claim if fails :bands_not_from_zero { not is_from_zero(starts, start => start) }
+  claim if fails :band_out_of_order(index) { is_first_out_of_order(starts, start => start, index) }
   claim if fails :stops_before_it_begins(index) {
     0 <= index < records.size
       and are_valid(names, records[..index])
@@ -59,7 +59,12 @@ pub fn Tally.of(names: [Text], starts: [Age], records: [Record]) -> Tally fails 
   }
 
   var ended_by = no_endings(names)
-  check_bands(starts)
+  check_starts(starts, start => start) catch flaw {
+    match flaw {
+      :not_from_zero => fail :bands_not_from_zero
+      :out_of_order(index) => fail :band_out_of_order(index)
+    }
+  }
 
   // Every record is checked before any is added, so that a large total can't hide a bad one.
   for index, record in records {
@@ -189,18 +194,6 @@ fn no_endings(names: [Text]) -> Map<Text, Endings> fails Problem {
   ended_by
 }
 
-fn check_bands(starts: [Age]) fails Problem {
-  claim succeeds == are_bands(starts)
-  claim if fails { fails :bands_not_from_zero or fails :band_out_of_order(_) }
-  claim if fails :bands_not_from_zero { starts.is_empty() or starts[0] != 0 }
-  claim if fails :band_out_of_order(index) { is_first_out_of_order(starts, index) }
-
-  if starts.is_empty() or starts[0] != 0 { fail :bands_not_from_zero }
-  for index in 1..starts.size {
-    if starts[index] <= starts[index - 1] { fail :band_out_of_order(index) }
-  }
-}
-
 // The claims are written in terms of these definitions.
 
 // How many lives a tally says that a cause ended in a band.
@@ -228,10 +221,6 @@ pub spec fn is_repeated(names: [Text], name: Str) -> Bool {
   any later in 0..names.size {
     names[later] == name and any index in 0..later { names[index] == name }
   }
-}
-
-pub spec fn is_first_out_of_order(starts: [Age], index: Int) -> Bool {
-  0 < index < starts.size and are_bands(starts[..index]) and starts[index] <= starts[index - 1]
 }
 
 // There's an entry for just those names, and no ending is past the last band.
