@@ -23,23 +23,9 @@ pub fn Causes.of(take list: List<Cause>) -> Causes fails Problem {
     if has_different_names(old list) { fails :rate_too_large } else { fails :repeated_cause(_) }
   }
 
-  claim if fails :repeated_cause(name) {
-    any later, cause in old list {
-      cause.name == name and any index in 0..later { (old list)[index].name == name }
-    }
-  }
+  claim if fails :repeated_cause(name) { is_repeated(names_of(old list), name) }
 
-  // Blame is reported by name, so one of the two would hide the other.
-  var names = Set<Text>()
-  for later, cause in list {
-    invariant every name in names {
-      any index in 0..later { list[index].name == name }
-    }
-
-    if names.has(cause.name) { fail :repeated_cause(cause.name) }
-    names.add(cause.name)
-  }
-
+  check_names(list.map(cause => cause.name))
   Causes { total: Curve.sum(list.map(cause => cause.curve)), list }
 }
 
@@ -62,11 +48,41 @@ pub fn Causes.given_lasted(self, age: Age) -> Causes {
   Causes { list, total }
 }
 
+// Blame and endings are reported by name, so one of two causes would hide the other. A tally's
+// causes follow this rule too.
+fn check_names(names: [Text]) fails Problem {
+  claim succeeds == are_different(names)
+  claim if fails { fails :repeated_cause(_) }
+  claim if fails :repeated_cause(name) { is_repeated(names, name) }
+
+  var seen = Set<Str>()
+  seen.reserve(names.size)
+  for later, name in names {
+    invariant every known in seen {
+      any index in 0..later { names[index] == known }
+    }
+
+    if not seen.put(name) { fail :repeated_cause(name) }
+  }
+}
+
+// The claims are written in terms of these definitions.
+
 spec fn curves_of(list: [Cause]) -> [Curve] { list.map(cause => cause.curve) }
 
+spec fn names_of(list: [Cause]) -> [Text] { list.map(cause => cause.name) }
+
+pub spec fn has_different_names(list: [Cause]) -> Bool { are_different(names_of(list)) }
+
 // Names are compared byte for byte, and any text is a name.
-pub spec fn has_different_names(list: [Cause]) -> Bool {
-  every later in 0..list.size {
-    every index in 0..later { list[index].name != list[later].name }
+pub spec fn are_different(names: [Text]) -> Bool {
+  every later in 0..names.size {
+    every index in 0..later { names[index] != names[later] }
+  }
+}
+
+pub spec fn is_repeated(names: [Text], name: Str) -> Bool {
+  any later in 0..names.size {
+    names[later] == name and any index in 0..later { names[index] == name }
   }
 }

@@ -58,13 +58,15 @@ pub fn Tally.of(names: [Text], starts: [Age], records: [Record]) -> Tally fails 
       and not names.has(name)
   }
 
-  var ended_by = no_endings(names)
+  check_names(names)
   check_starts(starts, start => start) catch flaw {
     match flaw {
       :not_from_zero => fail :bands_not_from_zero
       :out_of_order(index) => fail :band_out_of_order(index)
     }
   }
+
+  var ended_by = no_endings(names)
 
   // Every record is checked before any is added, so that a large total can't hide a bad one.
   for index, record in records {
@@ -177,17 +179,15 @@ fn Endings.add_all(edit self, other: Endings) fails Problem {
   }
 }
 
-fn no_endings(names: [Text]) -> Map<Text, Endings> fails Problem {
-  claim succeeds == are_different(names)
-  claim if succeeds { are_endings_of(result, names, 0) }
-  claim if fails { fails :repeated_cause(_) }
-  claim if fails :repeated_cause(name) { is_repeated(names, name) }
+// An entry for each cause, with nothing in it yet.
+fn no_endings(names: [Text]) -> Map<Text, Endings> {
+  claim are_endings_of(result, names, 0)
 
   var ended_by = Map<Text, Endings>()
+  ended_by.reserve(names.size)
   for index, name in names {
     invariant are_endings_of(ended_by, names[..index], 0)
 
-    if ended_by.has(name) { fail :repeated_cause(name) }
     ended_by[name] = Endings {}
   }
 
@@ -208,18 +208,6 @@ pub spec fn Tally.is_of(self, records: [Record]) -> Bool {
     time.units == time_in(@starts, band, records) and every name in @names {
       @count(name, band) == endings_in(@starts, band, name, records)
     }
-  }
-}
-
-pub spec fn are_different(names: [Text]) -> Bool {
-  every later in 0..names.size {
-    every index in 0..later { names[index] != names[later] }
-  }
-}
-
-pub spec fn is_repeated(names: [Text], name: Str) -> Bool {
-  any later in 0..names.size {
-    names[later] == name and any index in 0..later { names[index] == name }
   }
 }
 
