@@ -23,7 +23,7 @@ pub fn Tally.estimated(self, rounding: Round? = none) -> Causes fails Problem {
     every cause in result.list {
       every age: Age {
         (rate_in(cause.curve.stretches, age) == 0)
-          == (@count(cause.name, band_at(@starts, age)) == 0)
+          == (@count(cause.name, band_just_after(@starts, age)) == 0)
       }
     }
   }
@@ -52,7 +52,7 @@ pub fn Tally.estimated(self, rounding: Round? = none) -> Causes fails Problem {
   }
 
   prove every age: Age { total_rate(curves_of(list), age) <= max_rate } by {
-    total_of_estimates(self, list, @names, rounding, band_at(@starts, age), age)
+    total_of_estimates(self, list, @names, rounding, band_just_after(@starts, age), age)
   }
 
   Causes.of(list)
@@ -185,18 +185,19 @@ pub spec fn Tally.total_in(self, band: Int, names: [Text], rounding: Round?) -> 
 // Whether some stretches have a cause's quotient at every age of every band.
 pub spec fn Tally.has_rates(self, name: Str, stretches: [Stretch], rounding: Round?) -> Bool {
   every age: Age {
-    rate_in(stretches, age).units == @quotient_in(band_at(@starts, age), name, rounding)
+    rate_in(stretches, age).units == @quotient_in(band_just_after(@starts, age), name, rounding)
   }
 }
 
-// The last band that has begun by an age. As with stretches, a band's rate holds from its start.
-pub spec fn band_at(starts: [Age], age: Age) -> Int {
+// The index of the band whose rate holds at an age. On an edge that's the later band, since a rate
+// holds from its start, as with stretches. Compare `band_just_before`.
+pub spec fn band_just_after(starts: [Age], age: Age) -> Int {
   claim -1 <= result < starts.size
   claim result == -1 or starts[result] <= age
   claim every later in result + 1..starts.size { age < starts[later] }
 
   last = starts.last() else return -1
-  if last <= age { starts.size - 1 } else { band_at(starts[..starts.size - 1], age) }
+  if last <= age { starts.size - 1 } else { band_just_after(starts[..starts.size - 1], age) }
 }
 
 // Whether a refusal to estimate is true of a band.

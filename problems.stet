@@ -90,8 +90,7 @@ pub Problem is Shown {
         "the total rate in the band from age {from} would be more than {max_rate}, "
           + "so widen the band or use a shorter unit of time"
       :units_not_positive => "the numbers of old and new units both have to be at least 1"
-      :inexact_age(age) =>
-        "age {age} would need more than 6 places, and ages are never rounded, so use {exact_unit}"
+      :inexact_age(age) => "age {age} would need more than 6 places, and ages are never rounded, so use {advice_on_units}"
       :converted_age_too_large(age) =>
         "age {age} would be more than {max_age}, so use a longer unit of time"
       :inexact_converted_rate(name, from) =>
@@ -102,7 +101,7 @@ pub Problem is Shown {
         "{which_rate(name, from)} would be more than {max_rate}, so use a shorter unit of time"
       :inexact_time(from) =>
         "the time watched in the band from age {from} would need more than 6 places, and times are "
-          + "never rounded, so use {exact_unit}"
+          + "never rounded, so use {advice_on_units}"
       :converted_time_too_large(from) =>
         "the time watched in the band from age {from} would be more than {max_age}, "
           + "so use a longer unit of time"
@@ -113,7 +112,7 @@ pub Problem is Shown {
 }
 
 // Other refusals ask for a longer unit, so this can't offer only shorter ones.
-const exact_unit = "a unit of time that divides the old one evenly, "
+const advice_on_units = "a unit of time that divides the old one evenly, "
   + "or a longer one in which every age and time still has at most 6 places, "
   + "such as 10, 100 or 1,000 old units if they're whole numbers"
 

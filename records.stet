@@ -11,8 +11,9 @@ pub const max_count: Count = Int.max_value()
 // none if they were still going.
 pub data Record { began: Age = 0, stopped: Age, cause: Text? = none, lives: Count = 1 }
 
-// The index of the band that an age belongs to. An edge belongs to the band that ends there.
-fn band_of(starts: [Age], age: Age) -> Int {
+// The index of the band that an ending at an age counts in. On an edge that's the earlier band,
+// where the life spent its last moment, and at age 0 it's the first. Compare `band_just_after`.
+fn band_just_before(starts: [Age], age: Age) -> Int {
   proved require are_bands(starts)
   claim is_in_band(starts, result, age)
 
@@ -31,20 +32,20 @@ fn times_watched(starts: [Age], records: [Record]) -> List<Age> fails Problem {
 
   var times: List<Age> = List.filled(starts.size, 0)
 
-  // Visiting every band that a record spans would take records times bands. So only its first and
-  // last are visited, and `changes` says how many more lives span a band than the one before it.
+  // Visiting every band that a record crosses would take records times bands. So only its first and
+  // last are visited, and `changes` says how many more lives cross a band than the one before it.
   // Those can be more than a Count holds, in a band whose time is then refused.
   var changes = List.filled(starts.size, i128(0))
   for index, record in records {
     invariant every band, time in times { time.units == part_time(starts, band, records[..index]) }
     invariant every band, change in changes {
       change
-        == lives_spanning(starts, band, records[..index])
-          - lives_spanning(starts, band - 1, records[..index])
+        == lives_crossing(starts, band, records[..index])
+          - lives_crossing(starts, band - 1, records[..index])
     }
 
-    first = band_of(starts, record.began)
-    last = band_of(starts, record.stopped)
+    first = band_just_before(starts, record.began)
+    last = band_just_before(starts, record.stopped)
     proof one_more_record(starts, records, index, first, last)
     if first == last {
       times[first] = plus_time(times[first], record.lives, record.stopped - record.began)
@@ -56,20 +57,20 @@ fn times_watched(starts: [Age], records: [Record]) -> List<Age> fails Problem {
     }
   }
 
-  var spanning: i128 = 0
+  var crossing: i128 = 0
   for band in 0..starts.size - 1 {
-    invariant spanning == lives_spanning(starts, band - 1, records)
+    invariant crossing == lives_crossing(starts, band - 1, records)
     invariant every at, time in times {
       time.units
         == if at < band { time_in(starts, at, records) } else { part_time(starts, at, records) }
     }
 
-    proof time_is_parts_and_spans(starts, band, records)
-    spanning += changes[band]
-    times[band] = plus_time(times[band], spanning, starts[band + 1] - starts[band])
+    proof time_is_parts_and_crossings(starts, band, records)
+    crossing += changes[band]
+    times[band] = plus_time(times[band], crossing, starts[band + 1] - starts[band])
   }
 
-  proof time_is_parts_and_spans(starts, starts.size - 1, records)
+  proof time_is_parts_and_crossings(starts, starts.size - 1, records)
   times
 }
 

@@ -84,9 +84,9 @@ pub fn Tally.of(names: [Text], starts: [Age], records: [Record]) -> Tally fails 
     }
 
     name = record.cause else continue
-    prove endings_in(starts, band_of(starts, record.stopped), name, records[..index + 1])
-      <= endings_in(starts, band_of(starts, record.stopped), name, records)
-    ended_by[name].add(band_of(starts, record.stopped), record.lives)
+    prove endings_in(starts, band_just_before(starts, record.stopped), name, records[..index + 1])
+      <= endings_in(starts, band_just_before(starts, record.stopped), name, records)
+    ended_by[name].add(band_just_before(starts, record.stopped), record.lives)
   }
 
   Tally { names, starts, times, ended_by }

@@ -32,9 +32,10 @@ proof fn turns_give_every_rate(
   claim is_in_order(stretches) and tally.has_rates(name, stretches, rounding)
 
   prove every age: Age {
-    rate_in(stretches, age).units == tally.quotient_in(band_at(tally.starts, age), name, rounding)
+    rate_in(stretches, age).units
+      == tally.quotient_in(band_just_after(tally.starts, age), name, rounding)
   } by {
-    spec band = band_at(tally.starts, age)
+    spec band = band_just_after(tally.starts, age)
     spec index = (bands.find_where(later => later > band) else bands.size) - 1
     prove covers(stretches, index, age)
     prove bands[index] == band

@@ -3,41 +3,41 @@
 part of risks
 
 // Whether a record begins in an earlier band, and stops in a later one.
-spec fn spans(starts: [Age], band: Int, record: Record) -> Bool {
+spec fn crosses(starts: [Age], band: Int, record: Record) -> Bool {
   0 < band < starts.size - 1 and record.began <= starts[band] and starts[band + 1] < record.stopped
 }
 
-spec fn lives_spanning(starts: [Age], band: Int, records: [Record]) -> Int {
+spec fn lives_crossing(starts: [Age], band: Int, records: [Record]) -> Int {
   claim 0 <= result <= max_count * records.size
 
   proof sum_bounds(
     records,
-    record => if spans(starts, band, record) { record.lives } else { 0 },
+    record => if crosses(starts, band, record) { record.lives } else { 0 },
     0,
     max_count,
   )
 
-  records.sum(record => if spans(starts, band, record) { record.lives } else { 0 })
+  records.sum(record => if crosses(starts, band, record) { record.lives } else { 0 })
 }
 
-// The time in a band of the records that don't span it.
+// The time in a band of the records that don't cross it.
 spec fn part_time(starts: [Age], band: Int, records: [Record]) -> Int {
-  records.sum(record => if spans(starts, band, record) {
+  records.sum(record => if crosses(starts, band, record) {
     0
   } else {
     record.lives * overlap(starts, band, record)
   })
 }
 
-proof fn time_is_parts_and_spans(starts: [Age], band: Int, records: [Record]) {
+proof fn time_is_parts_and_crossings(starts: [Age], band: Int, records: [Record]) {
   require are_bands(starts), 0 <= band < starts.size
   claim time_in(starts, band, records)
-    == part_time(starts, band, records) + lives_spanning(starts, band, records) * (
+    == part_time(starts, band, records) + lives_crossing(starts, band, records) * (
       band_start(starts, band + 1).units - starts[band].units
     )
 
   if not records.is_empty() {
-    time_is_parts_and_spans(starts, band, records[..records.size - 1])
+    time_is_parts_and_crossings(starts, band, records[..records.size - 1])
   }
 }
 
@@ -57,8 +57,8 @@ proof fn one_more_record(starts: [Age], records: [Record], index: Int, first: In
 
   claim first <= last
   claim every band in -1..starts.size {
-    lives_spanning(starts, band, records[..index + 1])
-      == lives_spanning(starts, band, records[..index])
+    lives_crossing(starts, band, records[..index + 1])
+      == lives_crossing(starts, band, records[..index])
         + if first < band < last { record.lives } else { 0 }
   }
 
