@@ -154,24 +154,35 @@ fn UnitChange.curve(self, curve: Curve, name: Str?, rounding: Round?) -> Curve f
   joined(stretches)
 }
 
-// Rounding an age would move a breakpoint or a band's edge, perhaps onto the next one.
 fn UnitChange.age(self, age: Age) -> Age fails Problem {
   claim succeeds == @converts_age(age)
   claim if succeeds { result * @old_units == age * @new_units }
   claim if fails problem { @age_has_problem(age, problem) }
 
-  product = i128(age.units) * @new_units
-  units = Int.of(product / @old_units) else fail :converted_age_too_large(age)
-  if product % @old_units != 0 { fail :inexact_age(age) }
-  SignedAge.units(units)
+  @length(age) catch flaw {
+    match flaw {
+      :too_large => fail :converted_age_too_large(age)
+      :inexact => fail :inexact_age(age)
+      :rounds_to_zero => never
+    }
+  }
 }
 
 // The time watched in the band that begins at `from`.
 fn UnitChange.time(self, time: Age, from: Age) -> Age fails Problem {
-  @age(time) catch problem {
-    if problem is :inexact_age(_) { fail :inexact_time(from) }
-    fail :converted_time_too_large(from)
+  @length(time) catch flaw {
+    match flaw {
+      :too_large => fail :converted_time_too_large(from)
+      :inexact => fail :inexact_time(from)
+      :rounds_to_zero => never
+    }
   }
+}
+
+// An age or a time. Rounding one would move a breakpoint or a band's edge, perhaps onto the next
+// one, or change how long the lives were watched.
+fn UnitChange.length(self, length: Age) -> Age fails QuotientFlaw {
+  SignedAge.units(divide_exactly(i128(length.units) * @new_units, @old_units))
 }
 
 fn UnitChange.rate(self, stretch: Stretch, name: Str?, rounding: Round?) -> Rate fails Problem {
@@ -266,7 +277,7 @@ spec fn UnitChange.band_has_problem(self, start: Age, time: Age, problem: Proble
   }
 }
 
-spec fn UnitChange.rate_has_flaw(self, rate: Rate, rounding: Round?, flaw: RateFlaw) -> Bool {
+spec fn UnitChange.rate_has_flaw(self, rate: Rate, rounding: Round?, flaw: QuotientFlaw) -> Bool {
   has_flaw(rate.units * @old_units, @new_units, rounding, flaw)
 }
 

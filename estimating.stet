@@ -220,7 +220,7 @@ spec fn Tally.estimate_has_flaw(
   band: Int,
   name: Str,
   rounding: Round?,
-  flaw: RateFlaw,
+  flaw: QuotientFlaw,
 ) -> Bool {
   time = @times.get(band) else 0
   @names.has(name)

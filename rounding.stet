@@ -2,8 +2,8 @@
 
 part of risks
 
-// Why a quotient can't be a rate. Each caller turns this into a `Problem` of its own.
-type RateFlaw = too_large | inexact | rounds_to_zero
+// Why a quotient is refused. Each caller turns this into a `Problem` of its own.
+type QuotientFlaw = too_large | inexact | rounds_to_zero
 
 // Any product of two Ints that aren't negative.
 type Dividend = i128 where 0 <= it <= 1 << 126
@@ -11,7 +11,7 @@ type Dividend = i128 where 0 <= it <= 1 << 126
 // Divides to get a rate's 10^-12ths. That has to come out exactly, unless a way to round is named.
 // This and its helpers are inline, so that scaling divides by a constant, which is much faster.
 inline fn divide_to_rate(dividend: Dividend, divisor: Int, rounding: Round?) -> Rate
-    fails RateFlaw {
+    fails QuotientFlaw {
   proved require divisor > 0
   claim succeeds == divides_to_rate(dividend, divisor, rounding)
   claim if succeeds { result.units == divided(dividend, divisor, rounding) }
@@ -26,7 +26,8 @@ inline fn divide_to_rate(dividend: Dividend, divisor: Int, rounding: Round?) -> 
   SignedRate.units(units)
 }
 
-inline fn divide_exactly(dividend: Dividend, divisor: Int) -> Int fails RateFlaw {
+// Ages and times, which are never rounded, use this by itself.
+inline fn divide_exactly(dividend: Dividend, divisor: Int) -> Int fails QuotientFlaw {
   proved require divisor > 0
 
   whole = Int.of(dividend / divisor) else fail :too_large
@@ -88,7 +89,7 @@ pub spec fn divides_to_rate(dividend: Int, divisor: Int, rounding: Round?) -> Bo
 }
 
 // Whether a flaw is true of a quotient.
-spec fn has_flaw(dividend: Int, divisor: Int, rounding: Round?, flaw: RateFlaw) -> Bool {
+spec fn has_flaw(dividend: Int, divisor: Int, rounding: Round?, flaw: QuotientFlaw) -> Bool {
   require divisor > 0
 
   units = divided(dividend, divisor, rounding)
