@@ -1,18 +1,12 @@
 import random
-import risks { Age, Cause, Causes, Curve, Rate, SignedAge, SignedRate, max_rate }
+import risks { Age, Causes, Curve, Rate, SignedAge, SignedRate, max_rate }
+import ./integral { integral }
 import ./reference { Plan }
-import ./samples { Halves, Sketch, curve, drawn, halves, is_near, sketched_rate }
+import ./samples {
+  Halves, Sketch, causes, curve, drawn, halves, is_near, numbered_causes, sketched_rate,
+}
 
 type Sketches = List<Sketch> where it.size <= 4
-
-fn causes(named: [(Text, Curve)]) -> Causes {
-  Causes.of(named.map(((name, made)) => Cause { name, curve: made }))
-}
-
-// Each cause is named for its index.
-fn drawn_causes(sketches: Sketches) -> Causes {
-  causes(List.filled_by(sketches.size, index => ("{index}", drawn(sketches[index]))))
-}
 
 test "causes add up to the curve of the whole life" {
   pump = causes([("shock", Curve.constant(0.1)), ("wear", curve([(0, 0), (2, 0.3)]))])
@@ -37,9 +31,10 @@ test "names are compared byte for byte, and may be empty" {
 }
 
 test "conditioning the causes conditions their total" (sketches: Sketches, count: Halves) {
-  aged = drawn_causes(sketches).given_lasted(halves(count))
+  made = numbered_causes(sketches.map(drawn))
+  aged = made.given_lasted(halves(count))
   expect aged == Causes.of(aged.list)
-  expect aged.total == drawn_causes(sketches).total.given_lasted(halves(count))
+  expect aged.total == made.total.given_lasted(halves(count))
 }
 
 fn shares_of(made: Causes, before: Age? = none) -> List<F64> {
@@ -107,7 +102,7 @@ test "a share that's too small for a float is 0, and is still listed" {
 
 // Two rivals that are at work by turns, so that together they have a steady rate. A million turns
 // begin from `start` on, a millionth apart, and the last goes on forever.
-fn taking_turns(rate: Rate, start: Age) -> List<Plan> {
+fn taking_turns(rate: Rate, start: Age) -> List<Curve> {
   var first: Plan = [(0, rate)], second: Plan = [(0, 0)]
   for turn in 0..1_000_000 {
     from = start + SignedAge.units(turn)
@@ -115,14 +110,14 @@ fn taking_turns(rate: Rate, start: Age) -> List<Plan> {
     second.push((from, if turn % 2 == 0 { rate } else { 0 }))
   }
 
-  [first, second]
+  [curve(first), curve(second)]
 }
 
 test "a steady cause's share keeps its digits beside a million breakpoints of others" {
   set_time_limit(120s)
 
   rate: Rate = 0.000000000001
-  made = planned_causes([[(0, rate)]] + taking_turns(rate, 0.000001))
+  made = numbered_causes([Curve.constant(rate)] + taking_turns(rate, 0.000001))
   expect is_as_close_as_promised(shares_of(made, 1)[0], 0.5)
 }
 
@@ -138,18 +133,15 @@ fn mixed_plans(edit rng: random.Rng) -> List<Plan> {
   List.filled_by(count, _ => samples.mixed_plan(edit rng, SignedRate.units(max_rate.units / count)))
 }
 
-fn planned_causes(plans: [Plan]) -> Causes {
-  causes(List.filled_by(plans.size, index => ("{index}", curve(plans[index]))))
-}
-
 test "shares are as close as README.md says, for rates and ages of every size" (seed: u64) {
   var rng = random.new(seed)
   plans = mixed_plans(edit rng)
   before: Age? = if rng.below(2) == 0 { none } else { samples.mixed_age(edit rng, plans[0]) }
   expected = reference.shares(plans, before)
-  expect (planned_causes(plans).shares(before) is none) == (expected is none)
+  made = numbered_causes(plans.map(curve))
+  expect (made.shares(before) is none) == (expected is none)
   for index, share in expected else [] {
-    expect is_as_close_as_promised(shares_of(planned_causes(plans), before)[index], share)
+    expect is_as_close_as_promised(shares_of(made, before)[index], share)
   }
 }
 
@@ -168,7 +160,8 @@ test "shares are as close as README.md says, however often two rivals take turns
   plans = List.filled_by(1 + rng.below(3), _ => samples.mixed_plan(edit rng, top_rate))
 
   expected = reference.shares(plans + [[(0, top_rate)]], before) else panic("nothing ends")
-  found = shares_of(planned_causes(plans + taking_turns(top_rate, start)), before)
+  made = numbered_causes(plans.map(curve) + taking_turns(top_rate, start))
+  found = shares_of(made, before)
   for index in 0..plans.size {
     expect is_as_close_as_promised(found[index], expected[index])
   }
@@ -180,7 +173,7 @@ test "every ending is blamed on a cause that was at work, whatever the sizes" (s
   var rng = random.new(seed)
   plans = mixed_plans(edit rng)
   before: Age? = if rng.below(4) == 0 { none } else { samples.mixed_age(edit rng, plans[0]) }
-  made = planned_causes(plans)
+  made = numbered_causes(plans.map(curve))
   shares = made.shares(before) else return
   expect shares.values().sum().is_near(1.0, 1e-15)
   for index, share in shares.values() {
@@ -194,10 +187,10 @@ test "every ending is blamed on a cause that was at work, whatever the sizes" (s
 test "shares agree with a slow integral" (sketches: Sketches, limit: Halves?) {
   before = limit.map(count => halves(count))
   chances = sketches.map(sketch => {
-    samples.integral(sketches, 0, before, age => F64(sketched_rate(sketch, age)))
+    integral(sketches, 0, before, age => F64(sketched_rate(sketch, age)))
   })
 
-  found = drawn_causes(sketches).shares(before)
+  found = numbered_causes(sketches.map(drawn)).shares(before)
   expect (found is none) == (chances.sum() == 0.0)
   shares = (found else return).values()
   expect is_near(shares.sum(), 1.0)
@@ -208,7 +201,7 @@ test "shares agree with a slow integral" (sketches: Sketches, limit: Halves?) {
 }
 
 test "the order of the causes changes no digit of a share" (sketches: Sketches, seed: u64) {
-  made = drawn_causes(sketches)
+  made = numbered_causes(sketches.map(drawn))
   var shuffled = copy made.list, rng = random.new(seed)
   rng.shuffle(edit shuffled)
   expect Causes.of(shuffled).shares() == made.shares()

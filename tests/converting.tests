@@ -1,15 +1,6 @@
-import risks {
-  Cause, Causes, Curve, Problem, Rate, Record, SignedRate, Tally, max_age, max_count, max_rate,
-}
-import ./samples { curve }
+import risks { Causes, Curve, Problem, Record, SignedRate, Tally, max_age, max_count, max_rate }
+import ./samples { causes, curve, finite }
 import ./studies { Study, ended, going, names, pump_tally, wear_tally }
-
-fn life_of(risk: Curve) -> Text {
-  match risk.expected_life() {
-    :finite(time) => time.to_fixed(4)
-    :unbounded => "unbounded"
-  }
-}
 
 test "a curve in months says the same in years" {
   months = curve([(0, 0.05), (6, 0.02), (24, 0.01)])
@@ -17,7 +8,8 @@ test "a curve in months says the same in years" {
   expect years == curve([(0, 0.6), (0.5, 0.24), (2, 0.12)])
   expect months.chance_of_lasting(36).to_fixed(4) == "0.4584"
   expect years.chance_of_lasting(3).to_fixed(4) == "0.4584"
-  expect life_of(months) == "68.0671" and life_of(years) == "5.6723"
+  expect finite(months.expected_life()).to_fixed(4) == "68.0671"
+  expect finite(years.expected_life()).to_fixed(4) == "5.6723"
 
   expect months.converted(24, 2) == years
   expect years.converted(1, 12) == months
@@ -70,7 +62,7 @@ test "no rate above zero is converted to zero" {
   lull = curve([(0, 0.12), (1, 0.000000000001), (2, 0)])
   expect lull.converted(1, 12, :down) fails :converted_to_zero(none, 1)
   expect lull.converted(1, 12, :up) == curve([(0, 0.01), (12, 0.000000000001), (24, 0)])
-  expect life_of(lull.converted(1, 12, :up)) == "unbounded"
+  expect lull.converted(1, 12, :up).expected_life() == :unbounded
 }
 
 test "an age is never rounded, even if a way to round is named" {
@@ -121,17 +113,20 @@ test "a refusal to convert a curve says what to do" {
       + "so use a shorter unit of time"
 }
 
-fn constant_causes(rates: [(Text, Rate)]) -> Causes {
-  Causes.of(rates.map(((name, rate)) => Cause { name, curve: Curve.constant(rate) }))
-}
-
 test "each cause is converted by itself, and the total is their sum" {
-  years = constant_causes([("wear", 0.1), ("surge", 0.2), ("theft", 0)])
+  years = causes([
+    ("wear", Curve.constant(0.1)),
+    ("surge", Curve.constant(0.2)),
+    ("theft", Curve.constant(0)),
+  ])
   expect years.converted(1, 12) fails :inexact_converted_rate(some("wear"), 0)
 
   months = years.converted(1, 12, :down)
-  expect months
-    == constant_causes([("wear", 0.008333333333), ("surge", 0.016666666666), ("theft", 0)])
+  expect months == causes([
+    ("wear", Curve.constant(0.008333333333)),
+    ("surge", Curve.constant(0.016666666666)),
+    ("theft", Curve.constant(0)),
+  ])
   expect months.total == Curve.constant(0.024999999999)
 
   shares = months.shares() else panic("some lives end")
@@ -139,28 +134,31 @@ test "each cause is converted by itself, and the total is their sum" {
 }
 
 test "a converted total that's too large is refused, though each cause's rate fits" {
-  crowded = constant_causes([("wear", 400_000), ("surge", 400_000)])
+  crowded = causes([("wear", Curve.constant(400_000)), ("surge", Curve.constant(400_000))])
   expect crowded.converted(12, 1) fails :converted_total_too_large
 
   // The exact total is the largest rate, but neither cause's rate is exact.
-  near = constant_causes([("wear", 2635249.153387078801), ("surge", 0.000000000001)])
+  near = causes([
+    ("wear", Curve.constant(2635249.153387078801)),
+    ("surge", Curve.constant(0.000000000001)),
+  ])
   expect near.total.converted(7, 2) == Curve.constant(max_rate)
   expect near.converted(7, 2, :down).total == Curve.constant(max_rate - 0.000000000001)
   expect near.converted(7, 2, :up) fails :converted_total_too_large
 }
 
 test "a refusal names the cause whose rate doesn't convert" {
-  uneven = constant_causes([("wear", 1.2), ("surge", 1_200_000), ("theft", 0.000000000001)])
+  uneven = causes([
+    ("wear", Curve.constant(1.2)),
+    ("surge", Curve.constant(1_200_000)),
+    ("theft", Curve.constant(0.000000000001)),
+  ])
   expect uneven.converted(12, 1) fails :converted_rate_too_large(some("surge"), 0)
   expect uneven.converted(1, 12, :down) fails :converted_to_zero(some("theft"), 0)
 }
 
 test "a cause's breakpoint has to convert, even if the total has none there" {
-  seesaw = Causes.of([
-    Cause { name: "wear", curve: curve([(0, 0.1), (1, 0.4)]) },
-    Cause { name: "surge", curve: curve([(0, 0.4), (1, 0.1)]) },
-  ])
-
+  seesaw = causes([("wear", curve([(0, 0.1), (1, 0.4)])), ("surge", curve([(0, 0.4), (1, 0.1)]))])
   expect seesaw.converted(12, 1) fails :inexact_age(1)
 }
 

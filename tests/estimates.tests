@@ -1,7 +1,7 @@
 import random
 import risks { Age, Cause, Causes, Curve, Problem, Rate, Record, SignedAge, Tally }
 import risks { max_age, max_count, max_rate }
-import ./samples { curve }
+import ./samples { curve, finite }
 import ./studies { ended, going, pump_records, pump_tally, wear_tally }
 
 test "a cause's rate in a band is its endings there, divided by the time watched there" {
@@ -11,10 +11,9 @@ test "a cause's rate in a band is its endings there, divided by the time watched
     Cause { name: "surge", curve: curve([(0, 0.125), (2, 0)]) },
   ])
 
-  :finite(life) = pump.total.expected_life() else panic("the life is unbounded")
   shares = pump.shares() else panic("nothing ends")
   expect pump.total.chance_of_lasting(5).to_fixed(4) == "0.4274"
-  expect life.to_fixed(4) == "5.6636"
+  expect finite(pump.total.expected_life()).to_fixed(4) == "5.6636"
   expect shares["wear"].to_fixed(4) == "0.7788" and shares["surge"].to_fixed(4) == "0.2212"
 }
 
@@ -31,10 +30,9 @@ test "an ending on an edge counts in the earlier band, though the rate there is 
   expect pump.total.rate_at(2) == 0.5
   expect pump.shares(before: 2) == Map.of_pairs([("wear", 1.0), ("surge", 0.0)])
 
-  :finite(life) = pump.total.expected_life() else panic("the life is unbounded")
   shares = pump.shares() else panic("nothing ends")
   expect shares["wear"].to_fixed(4) == "0.3935" and shares["surge"].to_fixed(4) == "0.6065"
-  expect life.to_fixed(4) == "2.7869"
+  expect finite(pump.total.expected_life()).to_fixed(4) == "2.7869"
 }
 
 test "a cause that ended no life is listed, and a last band with no endings never ends one" {

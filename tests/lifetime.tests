@@ -1,7 +1,8 @@
 import random
 import risks { Curve, max_age, max_rate }
+import ./integral { integral }
 import ./reference
-import ./samples { Halves, Sketch, curve, drawn, halves, is_near, probes, sketched_rate }
+import ./samples { Halves, Sketch, curve, drawn, finite, halves, is_near, probes, sketched_rate }
 
 test "the chance of lasting falls with the area under the curve" {
   bathtub = curve([(0, 0.2), (1, 0.01), (8, 0.3)])
@@ -45,11 +46,6 @@ test "conditioning divides by the chance of getting there" (sketch: Sketch, coun
   expect is_near(made.given_lasted(age).chance_of_lasting(2), expected)
 }
 
-fn remaining(made: Curve, age: risks.Age) -> F64 {
-  :finite(time) = made.expected_remaining_life(age) else panic("the life is unbounded")
-  time
-}
-
 test "at a constant rate, age makes no difference" {
   expect Curve.constant(0.25).expected_life() == :finite(4.0)
   expect Curve.constant(0.25).expected_remaining_life(max_age) == :finite(4.0)
@@ -58,12 +54,13 @@ test "at a constant rate, age makes no difference" {
 test "the expected life is what remains at age 0, however steeply the curve starts" {
   burn_in = curve([(0, each(0.5, 2, 1000, max_rate)), (0.000001, 0.25)])
   expect burn_in.expected_life() == burn_in.expected_remaining_life(0)
-  expect remaining(burn_in, 0) < 4.0 and remaining(burn_in, 0.000001) == 4.0
+  expect finite(burn_in.expected_remaining_life(0)) < 4.0
+  expect finite(burn_in.expected_remaining_life(0.000001)) == 4.0
 }
 
 test "a delay adds to the expected life" {
   expect Curve.constant(0.25).delayed(3).expected_life() == :finite(7.0)
-  expect remaining(Curve.constant(0.25).delayed(3), 1) == 6.0
+  expect finite(Curve.constant(0.25).delayed(3).expected_remaining_life(1)) == 6.0
 }
 
 test "a final rate of zero is an unbounded life, even if the chance of it rounds to 0" {
@@ -75,11 +72,13 @@ test "a final rate of zero is an unbounded life, even if the chance of it rounds
 }
 
 test "there's a remaining life at an age that almost nothing reaches" {
-  expect is_near(remaining(curve([(0, 1000), (50, 0), (52, 0.5)]), 51), 3.0)
+  gauntlet = curve([(0, 1000), (50, 0), (52, 0.5)])
+  expect is_near(finite(gauntlet.expected_remaining_life(51)), 3.0)
 }
 
 test "a tiny rate over a short stretch loses no digits" {
-  expect is_near(remaining(curve([(0, 0.000000000001), (0.001, 1000)]), 0), 0.002)
+  brief = curve([(0, 0.000000000001), (0.001, 1000)])
+  expect is_near(finite(brief.expected_remaining_life(0)), 0.002)
 }
 
 test "the remaining life is the area under the chance of lasting" (sketch: Sketch, count: Halves) {
@@ -90,16 +89,18 @@ test "the remaining life is the area under the chance of lasting" (sketch: Sketc
     return
   }
 
-  time = samples.integral([sketch], age, none, _ => 1.0)
-  expect remaining(made, age).is_near(time, 1e-7)
+  time = integral([sketch], age, none, _ => 1.0)
+  expect finite(made.expected_remaining_life(age)).is_near(time, 1e-7)
 }
 
 test "a life can come nearly all from a tail that almost nothing reaches" {
-  expect is_near(remaining(curve([(0, 1000), (0.03, 0.000000000001)]), 0), 0.09457622968840165)
+  long_tail = curve([(0, 1000), (0.03, 0.000000000001)])
+  expect is_near(finite(long_tail.expected_remaining_life(0)), 0.09457622968840165)
 }
 
 test "the few who get through a long stretch live on at the next rate" {
-  expect is_near(remaining(curve([(0, 1), (11, 0.5)]), 0), 1.0000167017007902)
+  easing = curve([(0, 1), (11, 0.5)])
+  expect is_near(finite(easing.expected_remaining_life(0)), 1.0000167017007902)
 }
 
 test "chances are as close as README.md says, for rates and ages of every size" (seed: u64) {
@@ -118,7 +119,8 @@ test "lives are as close as README.md says, for rates and ages of every size" (s
     if plan[plan.size - 1].1 == 0 {
       expect curve(plan).expected_remaining_life(age) == :unbounded
     } else {
-      expect is_near(remaining(curve(plan), age), reference.remaining_life(plan, age))
+      life = finite(curve(plan).expected_remaining_life(age))
+      expect is_near(life, reference.remaining_life(plan, age))
     }
   }
 }

@@ -1,11 +1,26 @@
-// Curves for the other tests to use.
+// Curves and causes for the other tests to use, and helpers for reading their answers.
 
 import random
-import risks { Age, Curve, Rate, SignedAge, SignedRate, Stretch, max_age, max_rate }
+import risks { Age, Cause, Causes, Curve, ExpectedLife, Rate, SignedAge, SignedRate, Stretch }
+import risks { max_age, max_rate }
 import ./reference { Plan }
 
 pub fn curve(stretches: [(Age, Rate)]) -> Curve {
   Curve.of(stretches.map(((from, rate)) => Stretch { from, rate }))
+}
+
+pub fn causes(named: [(Text, Curve)]) -> Causes {
+  Causes.of(named.map(((name, made)) => Cause { name, curve: made }))
+}
+
+// Each cause is named for its index.
+pub fn numbered_causes(curves: [Curve]) -> Causes {
+  causes(List.filled_by(curves.size, index => ("{index}", curves[index])))
+}
+
+pub fn finite(life: ExpectedLife) -> F64 {
+  :finite(time) = life else panic("the life is unbounded")
+  time
 }
 
 // A generated curve: a rate in tenths for each half unit of age, of which the last holds forever.
@@ -36,29 +51,6 @@ pub fn probes() -> List<Age> {
 
 pub fn is_near(actual: F64, expected: F64) -> Bool {
   (actual - expected).abs() <= 1e-13 * expected.abs()
-}
-
-// A slow model that uses nothing of the package's. For a life that has lasted to `from` under all
-// of the sketched risks, it integrates `weight` times the chance of lasting, by Simpson's rule. The
-// ages have to be whole halves. With no end, it stops when under e^-30 of the lives that end are
-// left.
-pub fn integral(sketches: [Sketch], from: Age, until: Age?, weight: fn(Age) -> F64) -> F64 {
-  var total = 0.0, alive = 1.0, age = from
-  while age < (until else from + 310) {
-    rate = sketches.sum(sketch => F64(sketched_rate(sketch, age)))
-    slices = 16
-    width = 0.5 / F64(slices)
-    kept = (-rate * width / 2.0).exp()
-    here = weight(age)
-    for _ in 0..slices {
-      total += here * alive * (1.0 + 4.0 * kept + kept * kept) * width / 6.0
-      alive *= kept * kept
-    }
-
-    age += 0.5
-  }
-
-  total
 }
 
 // A generated curve whose rates and lengths are of every size, side by side. It has up to 6
