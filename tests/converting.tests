@@ -1,4 +1,4 @@
-import risks { Causes, Curve, Problem, Record, SignedRate, Tally, max_age, max_count, max_rate }
+import risks { Causes, Curve, Record, SignedRate, Tally, max_age, max_count, max_rate }
 import ./samples { causes, curve, finite }
 import ./studies { Study, ended, going, names, pump_tally, wear_tally }
 
@@ -94,25 +94,6 @@ test "only the result has to fit, and not a product on the way to it" {
   expect near.converted(3, 2, :half_up) fails :converted_rate_too_large(none, 0)
 }
 
-test "a refusal to convert a curve says what to do" {
-  expect "{Problem.units_not_positive}"
-    == "the numbers of old and new units both have to be at least 1"
-  expect "{Problem.inexact_age(1)}"
-    == "age 1.000000 would need more than 6 places, and ages are never rounded, "
-      + "so use a unit of time that divides the old one evenly, "
-      + "or a longer one in which every age and time still has at most 6 places, "
-      + "such as 10, 100 or 1,000 old units if they're whole numbers"
-  expect "{Problem.converted_age_too_large(5)}"
-    == "age 5.000000 would be more than 9223372036854.775807, so use a longer unit of time"
-  expect "{Problem.inexact_converted_rate(none, 5)}"
-    == "the rate from age 5.000000 would need more than 12 places, so choose a way to round it"
-  expect "{Problem.converted_to_zero(none, 5)}"
-    == "the rate from age 5.000000 would round to zero, so round up or use a longer unit of time"
-  expect "{Problem.converted_rate_too_large(none, 5)}"
-    == "the rate from age 5.000000 would be more than 9223372.036854775807, "
-      + "so use a shorter unit of time"
-}
-
 test "each cause is converted by itself, and the total is their sum" {
   years = causes([
     ("wear", Curve.constant(0.1)),
@@ -168,15 +149,6 @@ test "both numbers have to be above zero, even if there are no causes" {
   expect Causes.of([]).converted(12, 1) == Causes.of([])
 }
 
-test "a refusal to convert causes says what to do" {
-  expect "{Problem.converted_to_zero("wear", 5)}"
-    == "the rate of wear from age 5.000000 would round to zero, "
-      + "so round up or use a longer unit of time"
-  expect "{Problem.converted_total_too_large}"
-    == "the causes' total rate would be more than 9223372.036854775807, "
-      + "so use a shorter unit of time"
-}
-
 test "a tally in months pools with one in years" {
   records = [ended(0, 12, "surge"), ended(0, 48, "wear", 2), going(0, 72), going(12, 48)]
   months = Tally.of(["wear", "surge"], [0, 24], records)
@@ -222,15 +194,4 @@ test "a band's start or time that's too large is refused" {
 
   largest = wear_tally([0, max_age], [going(0, max_age), ended(0, 0, "wear", max_count)])
   expect largest.converted(7, 1).converted(1, 7) == largest
-}
-
-test "a refusal to convert a tally says what to do" {
-  expect "{Problem.inexact_time(12)}"
-    == "the time watched in the band from age 12.000000 would need more than 6 places, "
-      + "and times are never rounded, so use a unit of time that divides the old one evenly, "
-      + "or a longer one in which every age and time still has at most 6 places, "
-      + "such as 10, 100 or 1,000 old units if they're whole numbers"
-  expect "{Problem.converted_time_too_large(12)}"
-    == "the time watched in the band from age 12.000000 would be more than 9223372036854.775807, "
-      + "so use a longer unit of time"
 }

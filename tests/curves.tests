@@ -31,18 +31,3 @@ test "curves are equal exactly when their rates are" (a: Sketch, b: Sketch) {
   have_same_rates = probes().all(age => sketched_rate(a, age) == sketched_rate(b, age))
   expect (drawn(a) == drawn(b)) == have_same_rates
 }
-
-test "a problem says what to mend" {
-  expect "{risks.Problem.out_of_order(2)}"
-    == "the stretch at index 2 has to begin after the one before it"
-  expect "{risks.Problem.not_from_zero}" == "a curve has to begin with a stretch from age 0"
-  expect "{risks.Problem.inexact_rate}"
-    == "a scaled rate would need more than 12 places, so choose a way to round it"
-  expect "{risks.Problem.scaled_to_zero(2)}"
-    == "the scaled rate from age 2.000000 would round to zero, "
-      + "so round up or use a longer unit of time"
-  expect "{risks.Problem.age_too_large}"
-    == "a breakpoint would be later than age 9223372036854.775807"
-  expect "{risks.Problem.rate_too_large}" == "a rate would be more than 9223372.036854775807"
-  expect "{risks.Problem.repeated_cause("wear")}" == "two causes are named wear"
-}

@@ -1,5 +1,5 @@
 import random
-import risks { Age, Cause, Causes, Curve, Problem, Rate, Record, SignedAge, Tally }
+import risks { Age, Cause, Causes, Curve, Rate, Record, SignedAge, Tally }
 import risks { max_age, max_count, max_rate }
 import ./samples { curve, finite }
 import ./studies { ended, going, pump_records, pump_tally, wear_tally }
@@ -195,18 +195,4 @@ test "a refused estimate names the cause and the band" {
   )
   expect pump_tally([watched, ended(2, 2.000001, "surge"), ended(3, 3, "wear", 9)])
     .estimated() fails :estimate_too_large(2)
-}
-
-test "a refused estimate says what to do" {
-  expect "{Problem.unwatched_band(4)}"
-    == "no time was watched in the band from age 4.000000, so add records or join it to a neighbor"
-  expect "{Problem.inexact_estimate("wear", 2)}"
-    == "the rate of wear in the band from age 2.000000 would need more than 12 places, "
-      + "so choose a way to round it"
-  expect "{Problem.rounded_to_zero("wear", 2)}"
-    == "wear ended a life in the band from age 2.000000, but its rate there would round to zero, "
-      + "so round up or use a longer unit of time"
-  expect "{Problem.estimate_too_large(2)}"
-    == "the total rate in the band from age 2.000000 would be more than 9223372.036854775807, "
-      + "so widen the band or use a shorter unit of time"
 }

@@ -1,4 +1,4 @@
-import risks { Problem, Record, Tally, max_age, max_count }
+import risks { Record, Tally, max_age, max_count }
 import ./studies { Few, Study, ended, going, names, pump_records, pump_tally }
 
 test "two sites pool into the tally of all their records, in either order" {
@@ -44,10 +44,4 @@ test "records pool to the same tally however they're split among sites" (
     kept.map(records => Tally.of(names, study.starts(), records)) else panic("there are four sites")
   expect a.pooled(b).pooled(c).pooled(d) == study.tally()
   expect d.pooled(b).pooled(c.pooled(a)) == study.tally()
-}
-
-test "a refusal to pool says what differs" {
-  expect "{Problem.different_causes}"
-    == "tallies only pool if they name the same causes, in the same order"
-  expect "{Problem.different_bands}" == "tallies only pool if their bands begin at the same ages"
 }

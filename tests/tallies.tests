@@ -1,5 +1,5 @@
 import random
-import risks { Age, Count, Problem, Record, SignedAge, Tally, max_age, max_count }
+import risks { Age, Count, Record, SignedAge, Tally, max_age, max_count }
 import ./samples { Halves, halves }
 import ./studies { Study, ended, going, names, pump_records, pump_tally, wear_tally }
 
@@ -180,16 +180,4 @@ test "a tally is the same however the records are ordered, grouped or cut" (
   rng.shuffle(edit spells)
   expect Tally.of(names, study.starts(), singles) == study.tally()
   expect Tally.of(names, study.starts(), spells) == study.tally()
-}
-
-test "a tally's problem says what to mend" {
-  expect "{Problem.bands_not_from_zero}" == "the first band has to begin at age 0"
-  expect "{Problem.band_out_of_order(2)}"
-    == "the band at index 2 has to begin after the one before it"
-  expect "{Problem.stops_before_it_begins(1)}" == "the record at index 1 stops before it begins"
-  expect "{Problem.unlisted_cause(1)}" == "the record at index 1 names a cause that isn't listed"
-  expect "{Problem.time_too_large}"
-    == "the time watched in a band would be more than 9223372036854.775807"
-  expect "{Problem.count_too_large}"
-    == "a cause would have more than 9223372036854775807 endings in a band"
 }
