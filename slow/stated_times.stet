@@ -5,7 +5,7 @@
 import random
 import risks { Age, Cause, Curve, Rate, SignedAge, SignedRate, Stretch }
 import tasks
-import /test/calls { try_every_call }
+import /test/calls { try_calls_on_causes }
 
 const limits = tasks.Limits { cpu: :total(1s) }
 
@@ -32,7 +32,7 @@ fn drawn_causes(
 
 fn try_sizes(edit rng: random.Rng, sizes: [Int], top_length: Age, top_rate: Rate) {
   Console.print("{sizes.size} causes, with lengths up to {top_length} and rates up to {top_rate}")
-  try_every_call(drawn_causes(edit rng, sizes, top_length, top_rate), limits)
+  try_calls_on_causes(drawn_causes(edit rng, sizes, top_length, top_rate), limits)
 }
 
 fn main() {

@@ -4,7 +4,7 @@
 import risks { Cause, Causes }
 import tasks
 
-pub fn try_every_call(list: [Cause], limits: tasks.Limits) {
+pub fn try_calls_on_causes(list: [Cause], limits: tasks.Limits) {
   causes = tasks.isolated(limits, () => Causes.of(list))
   total = causes.total
   middle = total.stretches[total.stretches.size / 2].from
@@ -15,7 +15,11 @@ pub fn try_every_call(list: [Cause], limits: tasks.Limits) {
   _ = tasks.isolated(limits, () => causes.converted(7, 7, :half_even))
   _ = tasks.isolated(limits, () => total.converted(1, 12, :up))
   _ = tasks.isolated(limits, () => total.plus(total.delayed(0.5)))
+
+  // A total can have the least rate there is. Half of that is a tie, which would be refused if it
+  // were rounded to zero, as `:half_even` would do.
   _ = tasks.isolated(limits, () => total.scaled(0.5, :half_up))
+
   _ = tasks.isolated(limits, () => total.spliced(middle, total.scaled(2)))
   _ = tasks.isolated(limits, () => (total.expected_life(), total.expected_remaining_life(middle)))
   _ = tasks.isolated(limits, () => total.stretches.map(stretch => {

@@ -1,28 +1,20 @@
 // No call's time may grow much faster than its input. This shares a million stretches among few
 // causes or many, evenly or not, and gives each call a limit that a quadratic step would break.
-import risks { Cause, Curve, SignedAge, SignedRate, Stretch }
+import risks { SignedRate }
 import tasks
-import ./calls { try_every_call }
+import ./calls { try_calls_on_causes }
+import ./helpers { causes_taking_turns }
 
 // Each call needs about half a second at most, so this leaves room for a slow machine.
 const limits = tasks.Limits { cpu: :total(6s) }
 
-// Each cause has as many stretches as `sizes` says. The causes take turns to change their rates, so
-// no two share a breakpoint after age 0.
-fn causes_with(sizes: [Int]) -> List<Cause> {
-  List.filled_by(sizes.size, number => number).map(number => {
-    stretches = List.filled_by(sizes[number], index => Stretch {
-      from: SignedAge.units(if index == 0 { 0 } else { index * sizes.size + number }),
-      rate: SignedRate.units(1 + index % 2),
-    })
-
-    Cause { name: "cause {number}", curve: Curve.of(stretches) }
-  })
-}
-
 fn try_sizes(sizes: [Int]) {
   Console.print("{sizes.size} causes, the first of {sizes[0]} stretches")
-  try_every_call(tasks.isolated(limits, () => causes_with(sizes)), limits)
+  list = tasks.isolated(limits, () => {
+    causes_taking_turns(sizes, (_, index) => SignedRate.units(1 + index % 2))
+  })
+
+  try_calls_on_causes(list, limits)
 }
 
 fn main() {

@@ -1,23 +1,10 @@
 // Puts a million breakpoints through every call. A step that took quadratic time wouldn't finish.
 import math
-import risks { Age, Cause, Causes, Curve, SignedAge, SignedRate, Stretch }
+import risks { Causes, Curve, SignedAge, SignedRate }
+import ./helpers { causes_taking_turns, check }
 
 const cause_count = 1000
 const stretch_count = 1000
-
-// The causes take turns to change their rates, so no two share a breakpoint after age 0.
-fn cause(number: Int) -> Cause {
-  stretches = List.filled_by(stretch_count, index => Stretch {
-    from: SignedAge.units(if index == 0 { 0 } else { index * cause_count + number }),
-    rate: SignedRate.units((number + 1) * (index + 1) * 10_000),
-  })
-
-  Cause { name: "cause {number}", curve: Curve.of(stretches) }
-}
-
-fn check(holds: Bool, what: Str) {
-  if not holds { panic("it's false that {what}") }
-}
 
 // The area under the chance of lasting times a weight. It's the expected life if the weight is 1,
 // and a cause's share if it's that cause's rate. Each strip is a millionth wide, so no rate changes
@@ -35,7 +22,12 @@ fn weighted_life(total: Curve, weight: Curve) -> F64 {
 }
 
 fn main() {
-  causes = Causes.of(List.filled_by(cause_count, number => number).map(number => cause(number)))
+  causes = Causes.of(
+    causes_taking_turns(List.filled(cause_count, stretch_count), (number, index) => {
+      SignedRate.units((number + 1) * (index + 1) * 10_000)
+    })
+  )
+
   total = causes.total
   check(total.stretches.size == 1 + cause_count * (stretch_count - 1), "every breakpoint is kept")
   check(total.plus(total) == total.scaled(2), "doubling is adding")

@@ -3,15 +3,12 @@
 import random
 import risks { Age, Record, SignedAge, SignedRate, Tally }
 import tasks
+import ./helpers { check }
 
 const record_count = 1_000_000
 
 // Each call needs about a second at most, so this leaves room for a slow machine.
 const limits = tasks.Limits { cpu: :total(10s) }
-
-fn check(holds: Bool, what: Str) {
-  if not holds { panic("it's false that {what}") }
-}
 
 // Most of these span thousands of bands. The first spans them all, so that each is watched.
 fn drawn_records(names: [Text], oldest: Age) -> List<Record> {
@@ -29,7 +26,7 @@ fn drawn_records(names: [Text], oldest: Age) -> List<Record> {
   records
 }
 
-fn try_every_call(cause_count: Int, band_count: Int) {
+fn try_calls_on_tallies(cause_count: Int, band_count: Int) {
   Console.print("{cause_count} causes in {band_count} bands")
   names = List.filled_by(cause_count, number => "cause {number}")
   starts: List<Age> = List.filled_by(band_count, band => SignedAge(band))
@@ -59,7 +56,7 @@ fn try_every_call(cause_count: Int, band_count: Int) {
 }
 
 fn main() {
-  for cause_count in [1, 30, 500_000] { try_every_call(cause_count, 10_000) }
-  try_every_call(3, 1)
-  try_every_call(1000, 1_000_000)
+  for cause_count in [1, 30, 500_000] { try_calls_on_tallies(cause_count, 10_000) }
+  try_calls_on_tallies(3, 1)
+  try_calls_on_tallies(1000, 1_000_000)
 }
