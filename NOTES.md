@@ -10,11 +10,12 @@ None.
 3. Curves with the same rate at every age have the same breakpoints, and are equal.
 4. No number is changed behind the user's back. A rate is exact, or rounded in the way that the user
    names, or refused. An age or a time watched is exact or refused, even if a way to round is named.
-5. Rounding never takes a risk away, or makes one. An estimated rate is zero exactly where that cause
-   ended no life in the band. After a change of unit, or scaling by a factor above zero, a rate is
-   zero exactly where it was before, so neither changes whether the expected life is unbounded.
-6. The expected life is unbounded exactly when the final rate is zero, even if the chance of reaching
-   that rate rounds to 0.
+5. Rounding never takes a risk away, or makes one. An estimated rate is zero exactly where that
+   cause ended no life in the band. After a change of unit, or scaling by a factor above zero, a
+   rate is zero exactly where it was before, so neither changes whether the expected life is
+   unbounded.
+6. The expected life is unbounded exactly when the final rate is zero, even if the chance of
+   reaching that rate rounds to 0.
 7. Having lasted a while changes nothing about the rates that are still to come.
 8. Every ending is blamed on some cause, and never on one that wasn't at work.
 9. A tally counts every ending and every moment watched exactly once, so it's the same however the
@@ -34,8 +35,8 @@ None.
 - Where an input has several problems, a call reports the first that it meets:
   - `Causes.of` checks the names, and then the total. It reports the first name to come a second
     time.
-  - `Tally.of` checks the names in the same way, and then the bands, each record (its ages before its
-    cause), the times and the counts.
+  - `Tally.of` checks the names in the same way, and then the bands, each record (its ages before
+    its cause), the times and the counts.
   - Pooling checks the names, the bands, the times and then the counts.
   - Scaling goes through the stretches by age.
   - Estimating, once it has found that every band was watched, goes through the causes in the order

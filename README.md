@@ -1,12 +1,18 @@
 # risks
 
-A Stet package for lifetimes whose failure rates change with age. Give each cause a rate for each
-stretch of age. The package adds, scales, delays and splices those curves exactly, and gives the
-chance of lasting, the expected remaining life and each cause's share of the endings. If you have
-records of real lives and no rates, it can [estimate them](#from-records-to-shares). If they're
-in different units of time, it can [convert them](#changing-the-unit-of-time).
+This is a Stet package for working out how long something will last, and what is likely to end it.
+Machines wear out, subscribers leave and caches go stale, each for several reasons at once. You give
+each cause a failure rate for each stretch of age, and the package gives you the chance of lasting
+to any age, the expected remaining life and each cause's share of the endings.
 
-Add it to a program with `stet add PATH/TO/THIS/FOLDER local/risks`, and then:
+If you have records of real lives and no rates, it can [estimate them](#estimating-from-records). If
+your numbers are in different units of time, it can [convert them](#changing-the-unit-of-time).
+
+## Getting started
+
+Add the package to a program with `stet add PATH/TO/THIS/FOLDER local/risks`. Describe each cause by
+a `Curve`, which has a rate for every age, and put the curves together as `Causes`. Their `total` is
+the curve of the whole life.
 
 ```stet
 import local/risks { Cause, Causes, Curve, Stretch }
@@ -33,9 +39,97 @@ fn main() {
 }
 ```
 
+**A rate isn't a chance.** It counts endings per unit of time among the lives that are left, and it
+can be more than 1. If 30% of subscribers leave each month, the rate is -ln(1 - 0.3), or 0.3567.
+
 [demo/main.stet](demo/main.stet) is a longer example, which asks whether an overhaul pays.
 
-## From records to shares
+## Calls
+
+No call changes the value that it's called on. One that can't give a right answer is
+[refused](#rounding-and-refusals). In these tables, `a` and `b` are curves.
+
+| Curves | What it gives |
+|-|-|
+| `Curve.of(stretches)` | A curve. The stretches have to begin at age 0, and be in order |
+| `Curve.constant(rate)` | The same rate at every age |
+| `a.plus(b)`, `Curve.sum(curves)` | The risks together |
+| `a.scaled(factor)`, `a.scaled(factor, rounding)` | Every rate times the factor |
+| `a.delayed(time)` | No risk for that long, and then `a` from its start |
+| `a.spliced(age, b)` | `a` before that age, and `b` from it on. To start `b` afresh there, pass `b.delayed(age)` |
+| `a.given_lasted(age)` | What's ahead of something that has lasted to that age, which becomes age 0 |
+| `a.converted(old_units, new_units)`, `a.converted(old_units, new_units, rounding)` | The same risk in another unit of time |
+| `a.rate_at(age)`, `a.final_rate()`, `a.stretches` | The rates. Neighboring stretches with the same rate are always joined |
+| `a.chance_of_lasting(age)` | e^-area, where the area is that under the curve up to the age |
+| `a.expected_life()`, `a.expected_remaining_life(age)` | `:finite(time)`, or `:unbounded` if the final rate is zero |
+
+| Causes | What it gives |
+|-|-|
+| `Causes.of(list)` | Competing causes, whose names have to differ. It has `list`, `total` and `given_lasted(age)` |
+| `causes.shares()`, `causes.shares(before: age)` | Each cause's share of the endings, ever or before that age. It's none if nothing can end |
+| `causes.converted(old_units, new_units)`, `causes.converted(old_units, new_units, rounding)` | Each cause converted by itself. The `total` is their sum, so with rounding it can differ from the old total converted |
+
+Shares are of the endings that happen, so they add up to 1 even if some lives never end. The chance
+that one cause ends a life before an age is its share before that age, times
+`1.0 - causes.total.chance_of_lasting(age)`. That difference can be off by 5e-15, so it has few
+digits if an ending is very rare: a chance of 1e-12 comes out 0.2% low, and one of 1e-15 as 0.
+
+| Tallies of records | What it gives |
+|-|-|
+| `Tally.of(names, starts, records)` | A tally. The names have to differ, and the bands have to begin at age 0 and be in order. The records can be in any order |
+| `tally.names`, `tally.starts`, `tally.times`, `tally.endings(name)` | What it shows. The last three have an item for each band, and `endings` is none for a name that isn't listed. Tallies are `==` if they show the same |
+| `tally.pooled(other)` | The tally of both their records. They need the same names in the same order, and the same bands |
+| `tally.estimated()`, `tally.estimated(rounding)` | `Causes`, in the order named |
+| `tally.converted(old_units, new_units)` | The same endings, with the bands and times in another unit |
+
+## Numbers
+
+Ages and rates are exact decimals, and counts are whole numbers.
+
+| Type | Places | From 0 to about |
+|-|-|-|
+| `Age`, in any one unit of time | 6 | 9.2 trillion (`max_age`) |
+| `Rate`, per that unit, and `Factor` | 12 | 9.2 million (`max_rate`) |
+| `Count`, of lives | 0 | 9.2 quintillion (`max_count`) |
+
+**Check outside input as you read it.** Passing a negative number as one of these types is a bug,
+and panics at the call, or as the record is built. `Rate.of(try SignedRate.read(text))`,
+`Age.of(try SignedAge.from_float(x, :half_even))` and `Count.of(n)` give none for one instead.
+
+**Chances, lives and shares are F64s.** A chance's relative error is within 5e-15 + 2e-15 × area,
+until it's under 1e-307 and a float has fewer digits. A life's is within 1e-13, and so is a share's,
+down to a share of 1e-20. A rarer cause's is within 2e-12, until its share is under 1e-297, from
+where it has fewer digits and at last is 0.
+
+## Rounding and refusals
+
+Scaling, estimating and converting can make a rate that needs more than 12 places. That's refused
+unless you name a way to round, such as `:down`, `:up` or `:half_even`, as in
+`a.scaled(0.35, :half_even)`. Even then, a rate above zero is never rounded to zero, since that
+would take a risk away. Ages and times watched are never rounded at all.
+
+A call that's refused fails with a `Problem`, which prints the reason. In this table, `age` is where
+the stretch or band at fault begins, in the old unit if you were converting. `name` is the cause's,
+or none if you were converting a curve by itself.
+
+| Problem | What's wrong, and what to do |
+|-|-|
+| `:not_from_zero`, `:bands_not_from_zero` | There's no stretch or band from age 0, so begin with one |
+| `:out_of_order(index)`, `:band_out_of_order(index)` | That stretch or band has to begin after the one before it |
+| `:repeated_cause(name)` | Two causes have that name, so rename one |
+| `:stops_before_it_begins(index)`, `:unlisted_cause(index)` | That's the first bad record. Mend its ages, or list its cause |
+| `:different_causes`, `:different_bands` | The tallies can't be pooled, so make them with the same names and bands |
+| `:unwatched_band(age)`, before any other problem with an estimate | No time was watched there. Add or pool records that cover the band, or join it to a neighbor |
+| `:units_not_positive`, before any other problem with a change of unit | Give two numbers that are at least 1 |
+| `:inexact_rate`, `:inexact_estimate(name, age)`, `:inexact_converted_rate(name, age)` | A rate needs more than 12 places, so name a way to round |
+| `:scaled_to_zero(age)`, `:rounded_to_zero(name, age)`, `:converted_to_zero(name, age)` | A rate above zero would round to zero. Round `:up`, or better, use [a longer unit of time](#changing-the-unit-of-time) |
+| `:inexact_age(age)`, `:inexact_time(age)` | An age or a time needs more than 6 places. Use a unit that divides the old one evenly, or [a longer one that fits](#changing-the-unit-of-time) |
+| `:rate_too_large`, `:converted_rate_too_large(name, age)`, `:converted_total_too_large` | A rate or a total is over `max_rate`, so use a shorter unit |
+| `:estimate_too_large(age)` | A band's rate or its total is over `max_rate`. Widen the band, or use a shorter unit |
+| `:age_too_large`, `:time_too_large`, `:converted_age_too_large(age)`, `:converted_time_too_large(age)` | An age or a band's time is over `max_age`, so use a longer unit |
+| `:count_too_large` | A cause has more than `max_count` endings in a band |
+
+## Estimating from records
 
 A record says from what age to what age a life was watched, and what ended it, if anything did. A
 tally adds records up by band of age, and counts each life for just the time that it was watched.
@@ -67,8 +161,9 @@ fn main() {
 }
 ```
 
-**Ages are taken as exact,** and an ending on the edge between two bands belongs to the earlier one.
-Records can't show that an age was cut down, as when 5.7 is given as 5, so no call warns of these:
+**Ages are taken as exact.** An ending on the edge between two bands belongs to the earlier one, and
+one at age 0 to the first. Records can't show that an age was cut down, as when 5.7 is given as 5,
+so no call warns of these two mistakes:
 - With ages in completed years, a whole year's endings fall on each edge and count in the band
   before, and the last part of each life isn't counted as watched. With bands from 0, 1 and 5, true
   rates of 0.01, 0.01 and 0.2 are estimated as 0.02, 0.05 and 0.18.
@@ -120,9 +215,9 @@ fn main() {
 }
 ```
 
-**Ages and times watched are never rounded,** even if you name a way to round rates. So pool in the
-shorter unit: `north.converted(12, 1)` is refused, because 31 months are 2.58333… years. If neither
-unit divides the other, use one that divides both, such as quarter days for days and years.
+**Pool in the shorter unit,** since ages and times aren't rounded. Here `north.converted(12, 1)` is
+refused, because 31 months are 2.58333… years. If neither unit divides the other, use one that
+divides both, such as quarter days for days and years.
 
 **A longer unit will do if every age and time watched still has at most 6 places in it.** When
 they're whole numbers, 10, 100 or 1,000 old units always do. So if a rate by the hour would round to
@@ -130,83 +225,10 @@ zero, days may be refused, since 1 hour is 0.041666… days, but thousands of ho
 `converted(1000, 1)`, will work. Prefer that to rounding `:up`, which can make so small a rate
 several times too high.
 
-A refusal gives the age, in the old unit, at which the stretch or band at fault begins. `name` is
-the cause's, or none for a curve by itself.
+**Rounding into a short unit changes chances and lives,** and most where a rate is left with few
+digits. A rate of 0.0001 a year rounds to 0.000000000003 a second, which is 5% low.
 
-| Problem | What to do |
-|-|-|
-| `:units_not_positive`, which comes before any other | Give two numbers that are at least 1 |
-| `:inexact_age(age)`, `:inexact_time(age)` | Use a unit that divides the old one evenly, or a longer one that leaves at most 6 places, as above |
-| `:inexact_converted_rate(name, age)` | Name a way to round |
-| `:converted_to_zero(name, age)`, of a rate above zero | Round `:up`, or use a longer unit |
-| `:converted_age_too_large(age)`, `:converted_time_too_large(age)` | Use a longer unit |
-| `:converted_rate_too_large(name, age)`, `:converted_total_too_large` | Use a shorter unit |
-
-## Calls
-
-None of them changes the curve or the tally that it's called on.
-
-| Call | What it gives |
-|-|-|
-| `Curve.of(stretches)` | A curve. The stretches have to begin at age 0, and be in order |
-| `Curve.constant(rate)` | The same rate at every age |
-| `a.plus(b)`, `Curve.sum(curves)` | The risks together |
-| `a.scaled(factor)` | Every rate times the factor. A product that needs rounding is refused, unless you say how, as in `a.scaled(0.35, :half_even)`. One above zero that would round to zero is always refused |
-| `a.delayed(time)` | No risk for that long, and then `a` from its start |
-| `a.spliced(age, b)` | `a` before that age, and `b` from it on. To start `b` afresh there, pass `b.delayed(age)` |
-| `a.given_lasted(age)` | What's ahead of something that has lasted to that age, which becomes age 0 |
-| `a.rate_at(age)`, `a.final_rate()`, `a.stretches` | The rates. Neighboring stretches with the same rate are always joined |
-| `a.chance_of_lasting(age)` | e^-area, where the area is that under the curve up to the age |
-| `a.expected_life()`, `a.expected_remaining_life(age)` | `:finite(time)`, or `:unbounded` if the final rate is zero |
-| `Causes.of(list)` | Competing causes, with different names. It has `list`, `total` and `given_lasted(age)` |
-| `causes.shares()`, `causes.shares(before: age)` | Each cause's share of the endings, ever or before that age. It's none if nothing can end |
-| `Tally.of(names, starts, records)` | A tally. The names have to differ, and the bands have to begin at age 0 and be in order. The records can be in any order |
-| `tally.names`, `tally.starts`, `tally.times`, `tally.endings(name)` | What it shows. The last three have an item for each band, and `endings` is none for a name that isn't listed. Tallies are `==` if they show the same |
-| `tally.pooled(other)` | The tally of both their records. They need the same names in the same order, and the same bands |
-| `tally.estimated()`, `tally.estimated(:half_even)` | `Causes`, in the order named. A rate that needs rounding is refused, unless you say how |
-| `a.converted(old_units, new_units)` | The same risk in another unit of time. A rate that needs rounding is refused, unless you say how, as in `a.converted(1, 12, :half_even)` |
-| `causes.converted(old_units, new_units)` | Each cause converted by itself, with the same choice of rounding. The `total` is their sum, so with rounding it can differ from the old total converted |
-| `tally.converted(old_units, new_units)` | The same endings, with the bands and times in another unit |
-
-Shares are of the endings that happen, so they add up to 1 even if some lives never end. The chance
-that one cause ends a life before an age is its share before that age, times
-`1.0 - causes.total.chance_of_lasting(age)`. That difference can be off by 5e-15, so it has few
-digits if an ending is very rare: a chance of 1e-12 comes out 0.2% low, and one of 1e-15 as 0.
-
-An ending on the edge between two bands belongs to the earlier one, and one at age 0 to the first.
-
-A call that's refused fails with a `Problem`, which prints the reason. If scaling would round a risk
-away, that's `:scaled_to_zero(age)`, with the age at which the first such stretch begins. Round
-`:up`, or use [a longer unit of time](#changing-the-unit-of-time).
-
-A tally is refused for the first record that stops before it begins or names a cause that isn't
-listed, and for a band's time or count that doesn't fit. A refused estimate gives the age at which
-the band at fault begins:
-
-| Problem | What to do |
-|-|-|
-| `:unwatched_band(age)`, which comes before any other | Add or pool records that cover the band, or join it to a neighbor |
-| `:inexact_estimate(name, age)` | Name a way to round |
-| `:rounded_to_zero(name, age)`, though that cause ended a life there | Round `:up`, or use [a longer unit of time](#changing-the-unit-of-time) |
-| `:estimate_too_large(age)`, of one rate or of the total | Widen the band, or use a shorter unit of time |
-
-## Numbers
-
-| Type | Places | From 0 to about |
-|-|-|-|
-| `Age`, in any one unit of time | 6 | 9.2 trillion (`max_age`) |
-| `Rate`, per that unit, and `Factor` | 12 | 9.2 million (`max_rate`) |
-| `Count`, of lives | 0 | 9.2 quintillion (`max_count`) |
-
-- **A rate isn't a chance.** If 30% of subscribers leave each month, the rate is -ln(1 - 0.3), or
-  0.3567.
-- **Check outside input as you read it,** as in `Rate.of(try SignedRate.read(text))` or
-  `Age.of(try SignedAge.from_float(x, :half_even))`. Those give none for a negative number, whereas
-  passing one where an `Age` or a `Rate` is expected is a bug, and panics.
-- **Chances, lives and shares are F64s.** A chance's relative error is within 5e-15 + 2e-15 × area,
-  until it's under 1e-307 and a float has fewer digits. A life's is within 1e-13, and so is a
-  share's, down to a share of 1e-20. A rarer cause's is within 2e-12, until its share is under
-  1e-297, from where it has fewer digits and at last is 0.
+## Speed
 
 `rate_at` and `chance_of_lasting` are binary searches, and the other calls on a curve or two take
 linear time. `Curve.sum`, `Causes.of`, `causes.converted` and `shares` take n log n, for n stretches
@@ -219,6 +241,8 @@ records times bands, or as causes times bands. With a million records in ten tho
 call takes under a second.
 
 ## What's proved
+
+A proof covers every input, and not just those that a test tries.
 
 **Curves**
 - The chance of lasting is 1 at age 0, stays between 0 and 1, and never rises with age. That's
@@ -277,16 +301,16 @@ call takes under a second.
 - Changing the unit never changes whether the expected life is unbounded, for a curve, a cause or
   the causes' total.
 - A curve that's converted without rounding has the same chance of lasting to each moment, to the
-  last digit. Rounding does change chances and lives, and most where a rate is left with few digits:
-  0.0001 a year rounds to 0.000000000003 a second, which is 5% low.
+  last digit.
 
 **Refusals**
 - A refusal names a problem that the input has, though it may have others too. An index is that of
-  the first stretch or band that's out of order, or of the first bad record. The age in
-  `:scaled_to_zero` is that of the first stretch whose rate would round to zero.
+  the first stretch or band that's out of order, or of the first bad record. A refusal to scale is
+  for the first stretch that has a problem.
 
 ## What's only tested
 
+Tests check these on chosen or drawn inputs, and no proof covers them:
 - How close the chances, expected lives and shares are to their true values. The bounds above are
   tested against [the textbook formulas in big integers](tests/reference.tests), on drawn curves
   that mix rates and ages of every size. There are also known answers, a slow numerical integral,
@@ -302,8 +326,3 @@ call takes under a second.
   one band or a million.
 - That each call takes under a second for a million stretches. That needs a quiet machine, so
   [the script](slow/stated_times.stet) is run by hand.
-
-## What's checked at run time
-
-A negative number that's passed as an `Age`, a `Rate`, a `Factor` or a `Count` panics at the call,
-or as the record is built. `Count.of(n)` gives none for one.
