@@ -185,11 +185,7 @@ fn no_endings(names: [Text]) -> Map<Text, Endings> {
 
   var ended_by = Map<Text, Endings>()
   ended_by.reserve(names.size)
-  for index, name in names {
-    invariant are_endings_of(ended_by, names[..index], 0)
-
-    ended_by[name] = Endings {}
-  }
+  for name in names { ended_by[name] = Endings {} }
 
   ended_by
 }

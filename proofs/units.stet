@@ -115,6 +115,7 @@ pub proof fn equal_units_keep_the_total(causes: Causes, units: Int, rounding: Ro
   claim every age: Age {
     change.total_at(causes.list, age, rounding) == rate_in(causes.total.stretches, age).units
   } by {
+    // Each cause converts to itself.
     total_of_converted(change, causes.list, causes.list, age, rounding)
   }
 }
